@@ -1,0 +1,42 @@
+import ./samples { record, station }
+
+fn ring_with(capacity: Capacity, codes: Str) -> Ring {
+  var ring = Ring(capacity, 10)
+  for id, code in codes.words().list() { expect ring.add(record(code, "BHZ", id)) }
+  ring
+}
+
+fn Ring.contents(self) -> Text {
+  @entries.map(entry => "{entry.record.station.code}{entry.number}").join(" ")
+}
+
+test "each station's records are numbered by themselves" {
+  ring = ring_with(5, "A B A A B")
+  expect ring.contents() == "A10 B10 A11 A12 B11"
+  expect ring.span(station("A")) == Span { oldest: 10, next: 13 }
+  expect ring.span(station("C")) == Span { oldest: 10, next: 10 }
+}
+
+test "the newest record overwrites the oldest" {
+  ring = ring_with(3, "A B A A B")
+  expect ring.contents() == "A11 A12 B11"
+  expect ring.entries[0].record == record("A", "BHZ", 2)
+  expect (ring.oldest_position, ring.next_position()) == (2, 5)
+  expect ring.span(station("B")) == Span { oldest: 11, next: 12 }
+}
+
+test "a station's numbering carries on after all its records are overwritten" {
+  expect ring_with(1, "A A B A").contents() == "A12"
+}
+
+test "a station too many is refused, and the others carry on" {
+  var ring = Ring(2, 0), next = record("A", "BHZ", 0)
+  for i in 0..max_stations {
+    next.station = station("{i}")
+    expect ring.add(next)
+  }
+
+  expect not ring.add(record("EXTRA", "BHZ", 1))
+  expect ring.next_position() == max_stations
+  expect ring.add(record("0", "BHZ", 2))
+}
