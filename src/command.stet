@@ -1,12 +1,13 @@
 // The commands that a client sends, and how they're spelled.
 
-pub type Command = hello | bye | unknown
+pub type Command = hello | cat | bye | unknown
 
 // Case doesn't matter, and nor does the amount of space between words.
 pub fn parse(line: [u8]) -> Command {
   text = line.utf8_lossy().upper_ascii()
   match text.words().list() {
     ["HELLO"] => :hello
+    ["CAT"] => :cat
     ["BYE"] => :bye
     else => :unknown
   }

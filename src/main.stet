@@ -1,18 +1,38 @@
-// Reads the options, and starts the server.
+// Reads the options, and starts the listeners for clients and for the feed.
 import cli
 import net
 import tasks
 import server/listener
+import ./buffer { Buffer, SharedRing }
+import ./feed
+import ./ring { Capacity, Ring }
+import ./sequence { Sequence }
 import ./session
 
 // Relays seismic records to SeedLink version 3 clients.
 data Options is cli.Cli {
-  listen: net.Address,  // where clients connect
+  listen: net.Address,          // where clients connect
+  feed_port: net.Port?,         // the port on 127.0.0.1 that takes records
+  records: Capacity = 100_000,  // how many records the buffer holds
+  first_sequence: Sequence?,    // each station's first number, in decimal (default: random)
 }
 
 // The exit code is 2 for a bad option, and 1 for any other failure.
 fn main() {
-  Options { listen: address } = cli.read<Options>("tremor")
+  options = cli.read<Options>("tremor")
+
+  // If every run began at zero, a number that a client kept from the last run would soon name an
+  // unrelated record of this one, and resuming from it would skip those before it.
+  first_sequence = options.first_sequence else Random.below(sequence.modulus)
+  with Buffer = SharedRing { ring: Ring(options.records, first_sequence) } {
+    _ = tasks.all(
+      () => serve_clients(options.listen),
+      () => if options.feed_port is some(port) { serve_feed(port) },
+    )
+  }
+}
+
+fn serve_clients(address: net.Address) {
   has_listened = listener.serve(
     address.host,
     address.port,
@@ -20,6 +40,19 @@ fn main() {
     port => Console.line("listening on {address.line_with_port(port)}"),
     connection => session.serve(edit connection),
     session.send_goodbye,
+  )
+  if not has_listened { tasks.quit(1) }
+}
+
+// Nothing checks who feeds records, so only this machine may.
+fn serve_feed(feed_port: net.Port) {
+  has_listened = listener.serve(
+    "127.0.0.1",
+    feed_port,
+    feed.options,
+    port => Console.line("taking records on 127.0.0.1:{port}"),
+    connection => feed.serve(edit connection),
+    feed.send_goodbye,
   )
   if not has_listened { tasks.quit(1) }
 }

@@ -2,6 +2,7 @@
 import net
 import tasks
 import server/listener { Connection, EndReason }
+import ./buffer { Buffer }
 import ./command { Command }
 
 const max_line_size = 255
@@ -14,17 +15,25 @@ const organization = "Tremor Station Stream Server"
 
 pub const options: listener.Options = listener.Options {
   shutdown_timeout: 4s,
-  limits: tasks.Limits { cpu: :per_slice(10s), memory: 1 << 20 },
+  limits: tasks.Limits { cpu: :per_slice(10s), memory: 32 << 20 },
 }
 
 pub fn serve(edit connection: Connection) {
   loop {
     match read_command(edit connection) {
       :hello => connection.send("{software}\r\n{organization}\r\n")
+      :cat => connection.send(catalog())
       :bye => return
       :unknown => connection.send(error_reply)
     }
   }
+}
+
+// The protocol has no line ending after this END.
+fn catalog() -> Text {
+  lines = Buffer.stations()
+    .map(((station, _)) => "{station.network.pad_end(2)} {station.code.pad_end(5)}\r\n")
+  lines.join("") + "END"
 }
 
 fn read_command(edit connection: Connection) -> Command {

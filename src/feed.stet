@@ -1,0 +1,54 @@
+// The local feed, by which a digitizer or another program hands over records. Each is a label such
+// as `IU ANMO 00 BHZ D` on a line, and then 512 bytes. There's no reply unless one is refused.
+import net
+import tasks
+import server/listener { Connection, EndReason }
+import ./buffer { Buffer }
+import ./label { Station, Stream }
+import ./ring { Record }
+
+const max_label_size = 64
+
+pub const options: listener.Options = listener.Options {
+  max_connections: 100,
+  idle_timeout: forever,  // A sensor may be quiet for days.
+  read_timeout: 60s,
+  shutdown_timeout: 4s,
+  limits: tasks.Limits { cpu: :per_slice(10s), memory: 1 << 20 },
+}
+
+fn parse_label(line: [u8]) -> (Station, Stream)? {
+  [network, code, location, channel, record_type] =
+    (try line.utf8()).words().list() else return none
+  (try Station.of(network, code), try Stream.of(location, channel, record_type))
+}
+
+pub fn serve(edit connection: Connection) {
+  loop {
+    connection.mark_idle()
+
+    // After a bad label there's no telling where the next record begins.
+    (station, stream) = parse_label(connection.read_line(max_label_size))
+      else return refuse(edit connection, "bad label")
+    payload = connection.read_exact(ring.record_size)
+    if not Buffer.add(Record { station, stream, payload }) {
+      return refuse(edit connection, "too many stations")
+    }
+  }
+}
+
+fn refuse(edit connection: Connection, reason: Str) {
+  Log.line("closed a feed: {reason}")
+  connection.send("ERROR {reason}\n")
+}
+
+pub fn send_goodbye(socket: net.Conn, reason: EndReason) {
+  match reason {
+    :full => _ = Net.write(socket, "ERROR busy\n")
+    :too_long => {
+      Log.line("closed a feed: its label is too long")
+      _ = Net.write(socket, "ERROR bad label\n")
+    }
+    :draining | :idle | :stopped(_) | :closed | :aborted => {}
+  }
+}
