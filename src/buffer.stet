@@ -1,11 +1,15 @@
 // The one ring that the feed and all clients share. No other task runs during one of these calls.
 import tasks
 import ./label { Station }
+import ./reader { Batch, Reader }
 import ./ring { Record, Ring, Span }
+
+// How many records a client looks at before the other tasks get a turn.
+const batch_size = 256
 
 pub const record_added = tasks.Notify.new()
 
-pub shared port Buffer = SharedRing { add, stations }
+pub shared port Buffer = SharedRing { add, span, stations, read, has_more }
 
 pub data SharedRing { ring: Ring }
 
@@ -14,6 +18,12 @@ pub fn SharedRing.add(edit self, take record: Record) -> Bool {
   if is_added { record_added.wake_all() }
   is_added
 }
+
+pub fn SharedRing.span(self, station: Station) -> Span { @ring.span(station) }
+
+pub fn SharedRing.read(self, edit reader: Reader) -> Batch { reader.read(@ring, batch_size) }
+
+pub fn SharedRing.has_more(self, position: Int) -> Bool { position < @ring.next_position() }
 
 // Returns every station that has been fed, in the order of their first records.
 pub fn SharedRing.stations(self) -> List<(Station, Span)> {

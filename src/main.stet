@@ -5,6 +5,7 @@ import tasks
 import server/listener
 import ./buffer { Buffer, SharedRing }
 import ./feed
+import ./label { NetworkCode }
 import ./ring { Capacity, Ring }
 import ./sequence { Sequence }
 import ./session
@@ -12,6 +13,7 @@ import ./session
 // Relays seismic records to SeedLink version 3 clients.
 data Options is cli.Cli {
   listen: net.Address,          // where clients connect
+  network: NetworkCode = "XX",  // the network of a station that's named without one
   feed_port: net.Port?,         // the port on 127.0.0.1 that takes records
   records: Capacity = 100_000,  // how many records the buffer holds
   first_sequence: Sequence?,    // each station's first number, in decimal (default: random)
@@ -26,19 +28,19 @@ fn main() {
   first_sequence = options.first_sequence else Random.below(sequence.modulus)
   with Buffer = SharedRing { ring: Ring(options.records, first_sequence) } {
     _ = tasks.all(
-      () => serve_clients(options.listen),
+      () => serve_clients(options.listen, options.network),
       () => if options.feed_port is some(port) { serve_feed(port) },
     )
   }
 }
 
-fn serve_clients(address: net.Address) {
+fn serve_clients(address: net.Address, default_network: NetworkCode) {
   has_listened = listener.serve(
     address.host,
     address.port,
     session.options,
     port => Console.line("listening on {address.line_with_port(port)}"),
-    connection => session.serve(edit connection),
+    connection => session.serve(edit connection, default_network),
     session.send_goodbye,
   )
   if not has_listened { tasks.quit(1) }

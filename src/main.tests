@@ -1,6 +1,6 @@
 // These tests run the real main on a simulated network and clock, so a wait takes no time and a
 // race can be repeated.
-import server/scenarios { checkpoint, send_sigterm, write_bytes, connect_to, close }
+import server/scenarios { checkpoint, send_sigterm, wait, write_bytes, connect_to, close }
 import ./samples { payload }
 
 with scenarios
@@ -24,6 +24,23 @@ fn labeled(label: Str, id: Int) -> List<u8> { concat([label, "\n", payload(id)])
 fn feed_records(label: Str, ids: [Int]) {
   reply = write_bytes("feed", ids.flat_map(id => labeled(label, id)), 100ms)
   expect reply.bytes().is_empty() and not reply.is_closed()
+}
+
+// Sends a handshake's commands, which commas separate here, and expects each to be accepted. Then
+// it sends END, and returns what arrives.
+fn subscribe(client: Str, commands: Str) -> List<u8> {
+  for line in commands.split(',') { expect send(client, "{line}\r") == "OK\r\n" }
+  write_bytes(client, "END\r", 1s).bytes()
+}
+
+fn receive(client: Str) -> List<u8> { write_bytes(client, [], 1s).bytes() }
+
+// Returns the packets for words such as "00001A:7", which gives a sequence number and a record's
+// id.
+fn packets(words: Str) -> List<u8> {
+  words.words().list().flat_map(word => {
+    concat(["SL", word[..6], payload(word[7..].to_int() else panic("not an id"))])
+  })
 }
 
 test "a command may end with CR, LF or both, and may arrive in pieces" {
@@ -54,6 +71,8 @@ test "a line of over 255 bytes ends the connection" {
 test "a shutdown doesn't wait for an idle client" {
   with_server(() => {
     expect send("a", "HELLO\r\n") == greeting
+    expect send("b", "STATION ANMO IU\r\nEND\r\n") == "OK\r\n"
+    feed_records("IU ANMO 00 BHZ D", [1])
     since = checkpoint()
     send_sigterm()
     expect since.exit_codes() == [0]
@@ -84,5 +103,79 @@ test "a record that's cut off isn't taken" {
     _ = write_bytes("feed", labeled("IU ANMO 00 BHZ D", 1)[..500], 1s)
     close("feed")
     expect send("a", "CAT\r\n") == "END"
+  })
+}
+
+test "each client gets the new records that it selected, as they were fed" {
+  with_server("--first-sequence 0 --network IU", () => {
+    feed_records("IU ANMO 00 BHZ D", [1])
+    expect subscribe("a", "STATION ANMO IU,SELECT BH?,SELECT !BHN,DATA,STATION COLA,DATA") == []
+    expect subscribe("b", "STATION ANMO,SELECT LHZ,SELECT") == []
+    feed_records("IU ANMO 00 BHN D", [2])
+    feed_records("IU COLA 00 LHZ D", [3])
+    feed_records("II ANMO 00 BHZ D", [4])
+    feed_records("IU ANMO 00 BHZ D", [5])
+    expect receive("a") == packets("000000:3 000002:5")
+    expect receive("b") == packets("000001:2 000002:5")
+  })
+}
+
+test "a record that arrives between DATA and END isn't missed" {
+  with_server(() => {
+    expect send("a", "STATION ANMO IU\rDATA\r") == "OK\r\nOK\r\n"
+    feed_records("IU ANMO 00 BHZ D", [1])
+    expect write_bytes("a", "END\r", 1s).bytes() == packets("000000:1")
+  })
+}
+
+test "SELECT, DATA and END need a station" {
+  with_server(() => {
+    expect send("a", "SELECT BHZ\rSELECT\rDATA\rEND\r") == "ERROR\r\n".repeat(4)
+  })
+}
+
+test "what follows a refused STATION doesn't change the station before it" {
+  with_server(() => {
+    expect send("a", "STATION ANMO IU\rSELECT BHZ\rSTATION C* IU\rSELECT BHN\rDATA\rEND\r")
+      == "OK\r\nOK\r\nERROR\r\nERROR\r\nERROR\r\n"
+    feed_records("IU ANMO 00 BHN D", [1])
+    feed_records("IU ANMO 00 BHZ D", [2])
+    expect receive("a") == packets("000001:2")
+  })
+}
+
+test "a station whose start is refused isn't sent" {
+  with_server(() => {
+    expect send("a", "STATION ANMO IU\rTIME 2020,1,1,0,0,0\rSTATION COLA IU\rEND\r")
+      == "OK\r\nERROR\r\nOK\r\n"
+    feed_records("IU ANMO 00 BHZ D", [1])
+    feed_records("IU COLA 00 BHZ D", [2])
+    expect receive("a") == packets("000000:2")
+  })
+}
+
+test "a station may have 64 selectors" {
+  with_server(() => {
+    expect send("a", "STATION ANMO IU\r" + "SELECT BHZ\r".repeat(65))
+      == "OK\r\n".repeat(65) + "ERROR\r\n"
+  })
+}
+
+test "during a transfer, BYE closes the connection, and so does a command that's out of place" {
+  with_server(() => {
+    (line, answer) = each(("BYE\r\n", ""), ("SELECT BHZ\r\n", "ERROR\r\n"))
+    expect subscribe("a", "STATION ANMO IU") == []
+    reply = write_bytes("a", line, 1s)
+    expect reply.bytes() == answer and reply.is_closed()
+  })
+}
+
+test "a quiet station doesn't end its client's connection or its feed's" {
+  with_server(() => {
+    feed_records("IU ANMO 00 BHZ D", [1])
+    expect send("a", "STATION ANMO IU\r\nEND\r\n") == "OK\r\n"
+    wait(1h, jumps: 10)
+    feed_records("IU ANMO 00 BHZ D", [2])
+    expect receive("a") == packets("000001:2")
   })
 }

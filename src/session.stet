@@ -4,6 +4,11 @@ import tasks
 import server/listener { Connection, EndReason }
 import ./buffer { Buffer }
 import ./command { Command }
+import ./label { NetworkCode }
+import ./packet
+import ./reader { Batch, Gap, Reader }
+import ./request { Request }
+import ./sequence
 
 const max_line_size = 255
 const line_ends = ascii_set("\r\n")
@@ -14,19 +19,72 @@ const software = "SeedLink v3.0 (Tremor Station)"
 const organization = "Tremor Station Stream Server"
 
 pub const options: listener.Options = listener.Options {
+  write_timeout: 60s,  // A client that reads nothing for this long is dropped, and may resume.
   shutdown_timeout: 4s,
+  files_per_connection: 0,
+  memory_per_connection: 512 << 10,  // This is enough for a batch of records that waits to be sent.
   limits: tasks.Limits { cpu: :per_slice(10s), memory: 32 << 20 },
 }
 
-pub fn serve(edit connection: Connection) {
+pub fn serve(edit connection: Connection, default_network: NetworkCode) {
+  request = handshake(edit connection, default_network) else return
+  transfer(edit connection, request.into_reader(), default_network)
+}
+
+// Answers commands until END, and returns what the client asked for, or none if it said BYE.
+fn handshake(edit connection: Connection, default_network: NetworkCode) -> Request? {
+  var request = Request()
   loop {
-    match read_command(edit connection) {
-      :hello => connection.send("{software}\r\n{organization}\r\n")
-      :cat => connection.send(catalog())
-      :bye => return
-      :unknown => connection.send(error_reply)
+    reply: Text = match read_command(edit connection, default_network) {
+      :hello => "{software}\r\n{organization}\r\n"
+      :cat => catalog()
+      :bye => return none
+      :station(station) => verdict(request.choose_station(station, Buffer.span(station)))
+      :bad_station => verdict(request.refuse_station())
+      :select(selector) => verdict(request.select(selector))
+      :clear_selectors => verdict(request.clear_selectors())
+      :start => verdict(request.current is some(station) and request.start(Buffer.span(station)))
+      :bad_start => verdict(request.refuse_start())
+      :end if not request.is_empty() => return request
+      :end | :unknown => error_reply
     }
+
+    connection.send(reply)
   }
+}
+
+fn verdict(is_accepted: Bool) -> Str {
+  if is_accepted { "OK\r\n" } else { error_reply }
+}
+
+// Sends the client its records, those that are buffered and then each as it arrives.
+fn transfer(edit connection: Connection, take reader: Reader, default_network: NetworkCode) {
+  loop {
+    send_batch(edit connection, Buffer.read(edit reader))
+    if take_command(edit connection, default_network) is some(next) {
+      // A client reads only packets by now, so it couldn't find its place again after a refusal.
+      return if next is not :bye { connection.send(error_reply) }
+    }
+
+    if listener.is_draining() { fail EndReason.draining }
+    _ = connection.wait_for_more_input_or(
+      buffer.record_added,
+      forever,
+      () => Buffer.has_more(reader.position),
+    )
+  }
+}
+
+fn send_batch(edit connection: Connection, batch: Batch) {
+  for gap in batch.gaps { log_gap(gap) }
+  connection.send(packet.data_packets(batch.entries))
+  connection.flush()
+}
+
+fn log_gap(gap: Gap) {
+  from = sequence.format(sequence.of_number(gap.from))
+  to = sequence.format(sequence.of_number(gap.to))
+  Log.line("gap in {gap.station}: {from} isn't in the buffer, so a client continues from {to}")
 }
 
 // The protocol has no line ending after this END.
@@ -36,16 +94,16 @@ fn catalog() -> Text {
   lines.join("") + "END"
 }
 
-fn read_command(edit connection: Connection) -> Command {
+fn read_command(edit connection: Connection, default_network: NetworkCode) -> Command {
   loop {
-    if take_command(edit connection) is some(next) { return next }
+    if take_command(edit connection, default_network) is some(next) { return next }
     connection.fill_buffer()
   }
 }
 
 // Consumes the next command, if all of it has arrived. Many clients end theirs with a bare CR,
 // which `read_line` would wait on, so CR and LF each end a line, and blank lines are skipped.
-fn take_command(edit connection: Connection) -> Command? {
+fn take_command(edit connection: Connection, default_network: NetworkCode) -> Command? {
   loop {
     connection.mark_idle()  // After a blank line too, or a shutdown would wait for this client.
     input = connection.buffered()
@@ -53,7 +111,7 @@ fn take_command(edit connection: Connection) -> Command? {
     if (end else input.size) > max_line_size { fail EndReason.too_long }
     line = copy input[..try end]
     connection.skip(line.size + 1)
-    if not line.trim().is_empty() { return command.parse(line) }
+    if not line.trim().is_empty() { return command.parse(line, default_network) }
   }
 }
 

@@ -1,0 +1,18 @@
+import ./samples { station }
+
+test "case and spacing don't matter" {
+  expect parse(" hello ", "XX") == :hello
+  expect parse("station  anmo\tiu", "XX") == :station(station("ANMO"))
+}
+
+test "STATION may leave out the network, but can't have wildcards" {
+  expect parse("STATION ANMO", "IU") == :station(station("ANMO"))
+  expect parse(each("STATION", "STATION * IU", "STATION A IU X"), "IU") == :bad_station
+}
+
+test "anything else is unknown" {
+  expect parse(each("HELLO THERE", "SELECT BH", "SELECT BHZ BHN"), "XX") == :unknown
+  expect parse([0xFF], "XX") == :unknown
+}
+
+test "no line makes the parser panic" (line: List<u8>) { _ = parse(line, "XX") }
