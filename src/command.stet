@@ -1,6 +1,7 @@
 // The commands that a client sends, and how they're spelled.
 import ./label { NetworkCode, Station }
 import ./selector { Selector }
+import ./sequence { Sequence }
 
 pub type Command =
   | hello
@@ -10,7 +11,7 @@ pub type Command =
   | bad_station
   | select(Selector)
   | clear_selectors
-  | start
+  | start(Sequence?)
   | bad_start  // a DATA, FETCH or TIME that the server can't carry out
   | end
   | unknown
@@ -18,7 +19,8 @@ pub type Command =
 // Case doesn't matter, and nor does the amount of space between words.
 pub fn parse(line: [u8], default_network: NetworkCode) -> Command {
   text = line.utf8_lossy().upper_ascii()
-  match text.words().list() {
+  words = text.words().list()
+  match words {
     ["HELLO"] => :hello
     ["CAT"] => :cat
     ["BYE"] => :bye
@@ -27,9 +29,29 @@ pub fn parse(line: [u8], default_network: NetworkCode) -> Command {
     ["STATION", ..] => :bad_station
     ["SELECT"] => :clear_selectors
     ["SELECT", pattern] => :select(selector.parse(pattern) else return :unknown)
-    ["DATA"] => :start
-    ["DATA" | "FETCH" | "TIME", ..] => :bad_start
+    ["DATA", ..] => parse_start(words[1..])
+    ["FETCH" | "TIME", ..] => :bad_start
     ["END"] => :end
     else => :unknown
   }
+}
+
+// Many clients add the time of their last record, which means nothing to a server that doesn't
+// decode records. Refusing it would stop them from resuming.
+fn parse_start(arguments: [Str]) -> Command {
+  number = match arguments {
+    [] => return :start(none)
+    [first] => first
+    [first, time] if is_time(time) => first
+    else => return :bad_start
+  }
+
+  requested = sequence.parse(number) else return :bad_start
+  :start(requested)
+}
+
+// A time is year,month,day,hour,minute,second.
+fn is_time(text: Str) -> Bool {
+  parts = text.split(',').list()
+  parts.size == 6 and parts.all(part => part.to_u64() is not none)
 }

@@ -179,3 +179,88 @@ test "a quiet station doesn't end its client's connection or its feed's" {
     expect receive("a") == packets("000001:2")
   })
 }
+
+test "a client that resumes gets just what it missed, and then new records" {
+  with_server(() => {
+    since = checkpoint()
+    expect subscribe("a", "STATION ANMO IU,DATA,STATION COLA IU,DATA") == []
+    feed_records("IU ANMO 00 BHZ D", [1, 2])
+    feed_records("IU COLA 00 BHZ D", [3])
+    expect receive("a") == packets("000000:1 000001:2 000000:3")
+    close("a")
+
+    feed_records("IU COLA 00 BHZ D", [4])
+    feed_records("IU ANMO 00 BHZ D", [5])
+    expect subscribe("a", "STATION ANMO IU,DATA 000002,STATION COLA IU,DATA 000001")
+      == packets("000001:4 000002:5")
+    feed_records("IU ANMO 00 BHZ D", [6])
+    expect receive("a") == packets("000003:6")
+    expect not since.was_logged("gap")
+  })
+}
+
+test "a client can resume from either side of the wrap to zero" {
+  with_server("--first-sequence 16777213 --records 4", () => {
+    since = checkpoint()
+    feed_records("IU ANMO 00 BHZ D", [1, 2, 3, 4, 5])
+    (requested, expected) = each(
+      ("FFFFFE", "FFFFFE:2 FFFFFF:3 000000:4 000001:5"),
+      ("FFFFFF", "FFFFFF:3 000000:4 000001:5"),
+      ("000000", "000000:4 000001:5"),
+      ("0x1000000", "000000:4 000001:5"),
+      ("000001", "000001:5"),
+      ("000002", ""),
+    )
+    expect subscribe("a", "STATION ANMO IU,DATA {requested}") == packets(expected)
+    expect not since.was_logged("gap")
+  })
+}
+
+fn gaps_logged(since: scenarios.Checkpoint) -> List<Text> {
+  since.log_lines().filter(line => line.starts_with("gap"))
+}
+
+test "from a number that isn't buffered, the gap is logged and the oldest match comes first" {
+  with_server("--first-sequence 16777213 --records 3", () => {
+    since = checkpoint()
+    feed_records("IU ANMO 00 BHZ D", [1, 2])
+    feed_records("IU ANMO 00 BHN D", [3])
+    feed_records("IU ANMO 00 BHZ D", [4, 5])
+
+    // The first two were overwritten, and the others have never been used.
+    requested = each("FFFFFD", "FFFFFE", "000003", "800000")
+    expect subscribe("a", "STATION ANMO IU,SELECT BHZ,DATA {requested}")
+      == packets("000000:4 000001:5")
+    expect gaps_logged(since)
+      == ["gap in IU_ANMO: {requested} isn't in the buffer, so a client continues from FFFFFF"]
+  })
+}
+
+test "a place that's overwritten between DATA and END is a gap too" {
+  with_server("--first-sequence 0 --records 2", () => {
+    since = checkpoint()
+    feed_records("IU ANMO 00 BHZ D", [1, 2])
+    expect send("a", "STATION ANMO IU\rDATA 000001\r") == "OK\r\nOK\r\n"
+    feed_records("IU ANMO 00 BHZ D", [3, 4])
+    expect write_bytes("a", "END\r", 1s).bytes() == packets("000002:3 000003:4")
+    expect gaps_logged(since).size == 1
+  })
+}
+
+test "after a restart, a number from the last run doesn't make a client skip records" {
+  with_server("", () => {
+    expect subscribe("a", "STATION ANMO IU") == []
+    feed_records("IU ANMO 00 BHZ D", [1])
+    last = receive("a")[2..8].parse_digits(16) else panic("no sequence number")
+
+    scenarios.kill()
+    scenarios.start([])
+    close("feed")
+    close("a")
+    since = checkpoint()
+    feed_records("IU ANMO 00 BHZ D", [2, 3])
+    resumed = subscribe("a", "STATION ANMO IU,DATA {(last + 1).hex(6)}")
+    expect resumed.chunks(520).map(bytes => copy bytes[8..]) == [payload(2), payload(3)]
+    expect gaps_logged(since).size == 1
+  })
+}

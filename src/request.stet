@@ -3,6 +3,7 @@ import ./label { Station }
 import ./reader { Subscription }
 import ./ring { Span }
 import ./selector { Selector }
+import ./sequence { Sequence }
 
 const max_selectors = 64
 
@@ -47,9 +48,9 @@ pub fn Request.clear_selectors(edit self) -> Bool {
 }
 
 // `span` is the current station's.
-pub fn Request.start(edit self, span: Span) -> Bool {
+pub fn Request.start(edit self, requested: Sequence?, span: Span) -> Bool {
   edit subscription = @subscriptions.get(@current else return false) else return false
-  subscription.start = span.next
+  subscription.start = span.resolve(requested)
   true
 }
 

@@ -20,6 +20,13 @@ pub data Entry { number: Int, record: Record }
 // The numbers of a station's buffered records, from `oldest` up to but not including `next`.
 pub data Span { oldest: Int, next: Int }
 
+// Returns the number of the record that a client means by `requested`, or of the next to arrive if
+// it gave none. Comparing sequence numbers would go wrong where they wrap around, so this counts
+// back from the newest. One that isn't buffered comes out below `oldest`.
+pub fn Span.resolve(self, requested: Sequence?) -> Int {
+  sequence.latest_number(requested else return @next, @next)
+}
+
 // A record's position counts the records of all stations that arrived before it.
 pub type Ring {
   pub readonly capacity: Capacity,

@@ -7,8 +7,30 @@ pub type Sequence = Int where 0 <= it < modulus
 
 pub fn of_number(number: Int) -> Sequence { number.floor_mod(modulus) }
 
+// Returns the highest number up to `limit` that a client would see as `sequence`.
+pub fn latest_number(sequence: Sequence, limit: Int) -> Int {
+  limit - (limit - sequence).floor_mod(modulus)
+}
+
+// Reads upper-case hexadecimal. Some clients put 0x first, and some add one to FFFFFF without
+// wrapping around.
+pub fn parse(text: Str) -> Sequence? {
+  number = try text.trim_prefix("0X").parse_digits(16)
+  if number > modulus { return none }
+  of_number(Int(number))
+}
+
 pub fn format(sequence: Sequence) -> Text { sequence.hex(6).upper_ascii() }
 
 expect format(of_number(0x1A)) == "00001A"
 expect format(of_number(0xFFFFFF)) == "FFFFFF"
 expect format(of_number(0x1000000)) == "000000"
+
+expect latest_number(5, 5) == 5
+expect latest_number(0xFFFFFE, 0x1000003) == 0xFFFFFE
+expect latest_number(1, 0x1000003) == 0x1000001
+expect latest_number(4, 0x1000003) == 4
+
+expect parse(each("00001A", "1A", "0X1A")) == 0x1A
+expect parse("1000000") == 0
+expect parse(each("", "0X", "-1", "1G", "1000001", "FFFFFFFFFFFFFFFFF")) is none

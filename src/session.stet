@@ -43,7 +43,8 @@ fn handshake(edit connection: Connection, default_network: NetworkCode) -> Reque
       :bad_station => verdict(request.refuse_station())
       :select(selector) => verdict(request.select(selector))
       :clear_selectors => verdict(request.clear_selectors())
-      :start => verdict(request.current is some(station) and request.start(Buffer.span(station)))
+      :start(requested) =>
+        verdict(request.current is some(station) and request.start(requested, Buffer.span(station)))
       :bad_start => verdict(request.refuse_start())
       :end if not request.is_empty() => return request
       :end | :unknown => error_reply
