@@ -1,5 +1,6 @@
 // The commands that a client sends, and how they're spelled.
 import ./label { NetworkCode, Station }
+import ./request { Mode }
 import ./selector { Selector }
 import ./sequence { Sequence }
 
@@ -11,7 +12,7 @@ pub type Command =
   | bad_station
   | select(Selector)
   | clear_selectors
-  | start(Sequence?)
+  | start(Mode, Sequence?)
   | bad_start  // a DATA, FETCH or TIME that the server can't carry out
   | end
   | unknown
@@ -29,8 +30,9 @@ pub fn parse(line: [u8], default_network: NetworkCode) -> Command {
     ["STATION", ..] => :bad_station
     ["SELECT"] => :clear_selectors
     ["SELECT", pattern] => :select(selector.parse(pattern) else return :unknown)
-    ["DATA", ..] => parse_start(words[1..])
-    ["FETCH" | "TIME", ..] => :bad_start
+    ["DATA", ..] => parse_start(:real_time, words[1..])
+    ["FETCH", ..] => parse_start(:dial_up, words[1..])
+    ["TIME", ..] => :bad_start
     ["END"] => :end
     else => :unknown
   }
@@ -38,16 +40,16 @@ pub fn parse(line: [u8], default_network: NetworkCode) -> Command {
 
 // Many clients add the time of their last record, which means nothing to a server that doesn't
 // decode records. Refusing it would stop them from resuming.
-fn parse_start(arguments: [Str]) -> Command {
+fn parse_start(mode: Mode, arguments: [Str]) -> Command {
   number = match arguments {
-    [] => return :start(none)
+    [] => return :start(mode, none)
     [first] => first
     [first, time] if is_time(time) => first
     else => return :bad_start
   }
 
   requested = sequence.parse(number) else return :bad_start
-  :start(requested)
+  :start(mode, requested)
 }
 
 // A time is year,month,day,hour,minute,second.

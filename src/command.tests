@@ -10,9 +10,11 @@ test "STATION may leave out the network, but can't have wildcards" {
   expect parse(each("STATION", "STATION * IU", "STATION A IU X"), "IU") == :bad_station
 }
 
-test "DATA may have a sequence number, and a time after that" {
-  expect parse("DATA", "XX") == :start(none)
-  expect parse(each("DATA 00001A", "data 0x1a", "DATA 1A 2027,01,06,4,30,00"), "XX") == :start(0x1A)
+test "DATA and FETCH may have a sequence number, and a time after that" {
+  expect parse("DATA", "XX") == :start(:real_time, none)
+  expect parse("FETCH 1A", "XX") == :start(:dial_up, 0x1A)
+  expect parse(each("DATA 00001A", "data 0x1a", "DATA 1A 2027,01,06,4,30,00"), "XX")
+    == :start(:real_time, 0x1A)
   expect parse(each("DATA -1", "DATA 1A 2027", "DATA 1A 1,1,1,1,1,1 X"), "XX") == :bad_start
 }
 

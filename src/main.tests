@@ -26,10 +26,14 @@ fn feed_records(label: Str, ids: [Int]) {
   expect reply.bytes().is_empty() and not reply.is_closed()
 }
 
-// Sends a handshake's commands, which commas separate here, and expects each to be accepted. Then
-// it sends END, and returns what arrives.
-fn subscribe(client: Str, commands: Str) -> List<u8> {
+// Sends a handshake's commands, which commas separate here, and expects each to be accepted.
+fn ask(client: Str, commands: Str) {
   for line in commands.split(',') { expect send(client, "{line}\r") == "OK\r\n" }
+}
+
+// Goes through a whole handshake, and returns what arrives after its END.
+fn subscribe(client: Str, commands: Str) -> List<u8> {
+  ask(client, commands)
   write_bytes(client, "END\r", 1s).bytes()
 }
 
@@ -262,5 +266,31 @@ test "after a restart, a number from the last run doesn't make a client skip rec
     resumed = subscribe("a", "STATION ANMO IU,DATA {(last + 1).hex(6)}")
     expect resumed.chunks(520).map(bytes => copy bytes[8..]) == [payload(2), payload(3)]
     expect gaps_logged(since).size == 1
+  })
+}
+
+test "FETCH sends what's buffered and then END" {
+  with_server("--first-sequence 0 --records 3", () => {
+    feed_records("IU ANMO 00 BHZ D", [1, 2, 3])
+    feed_records("IU ANMO 00 BHN D", [4])
+    (commands, expected) = each(
+      ("FETCH 000002", "000002:3 000003:4"),
+      ("SELECT BHZ,FETCH 000000", "000001:2 000002:3"),
+      ("FETCH", ""),
+      ("FETCH 000003,STATION NONE IU,FETCH 000005", "000003:4"),
+    )
+    ask("a", "STATION ANMO IU,{commands}")
+    reply = write_bytes("a", "END\r", 1s)
+    expect reply.bytes() == concat([packets(expected), "END"]) and reply.is_closed()
+  })
+}
+
+test "a station in real-time mode carries on after one in dial-up mode has stopped" {
+  with_server(() => {
+    feed_records("IU ANMO 00 BHZ D", [1])
+    expect subscribe("a", "STATION ANMO IU,FETCH 0,STATION COLA IU,DATA") == packets("000000:1")
+    feed_records("IU ANMO 00 BHZ D", [2])
+    feed_records("IU COLA 00 BHZ D", [3])
+    expect receive("a") == packets("000000:3")
   })
 }

@@ -5,8 +5,8 @@ import ./ring { Entry, Ring }
 import ./selector { Selector }
 
 // What a client wants of one station: the records that its selectors allow, from the one numbered
-// `start` on.
-pub data Subscription { selectors: List<Selector>, start: Int }
+// `start` on. After FETCH, they end just before the one numbered `stop`.
+pub data Subscription { selectors: List<Selector>, start: Int, stop: Int? = none }
 
 // The station's records from number `from` up to but not including `to` aren't there to be read.
 pub data Gap { station: Station, from: Int, to: Int }
@@ -30,7 +30,7 @@ pub fn Reader.new(take subscriptions: Map<Station, Subscription>) -> Reader {
 // Looks at up to `limit` more of the ring's records, and returns those that the client wants.
 pub fn Reader.read(edit self, ring: Ring, limit: Size) -> Batch {
   // A reader that's past the oldest record can't have missed any.
-  gaps = if @position <= ring.oldest_position { skip_gaps(edit @progress, ring) } else { [] }
+  gaps = if @position <= ring.oldest_position { @skip_gaps(ring) } else { [] }
 
   from = max(@position - ring.oldest_position, 0)
   to = min(from + limit, ring.entries.size)
@@ -49,15 +49,29 @@ pub fn Reader.read(edit self, ring: Ring, limit: Size) -> Batch {
 }
 
 fn Subscription.wants(self, entry: Entry) -> Bool {
-  entry.number >= @start and selector.allows(@selectors, entry.record.stream)
+  entry.number >= @start
+    and not @has_stopped_at(entry.number)
+    and selector.allows(@selectors, entry.record.stream)
 }
 
-fn skip_gaps(edit progress: Map<Station, Int>, ring: Ring) -> List<Gap> {
-  gaps = progress.filter_map((station, from) => {
+fn Subscription.has_stopped_at(self, number: Int) -> Bool { @stop is some(stop) and number >= stop }
+
+// Returns true if every station was asked for with FETCH, and has nothing left to send.
+pub fn Reader.is_finished(self) -> Bool {
+  @subscriptions.all((station, subscription) => subscription.has_stopped_at(@progress[station]))
+}
+
+fn Reader.skip_gaps(edit self, ring: Ring) -> List<Gap> {
+  gaps = @subscriptions.filter_map((station, subscription) => {
+    from = @progress[station]
     to = ring.span(station).oldest
-    if from < to { Gap { station, from, to } } else { none }
+    if from < to and not subscription.has_stopped_at(from) {
+      Gap { station, from, to }
+    } else {
+      none
+    }
   })
 
-  for gap in gaps { progress[gap.station] = gap.to }
+  for gap in gaps { @progress[gap.station] = gap.to }
   gaps
 }

@@ -51,3 +51,13 @@ test "there's no gap if only other stations' records were overwritten" {
   add_all(edit ring, "B.BHZ B.BHZ B.BHZ A.BHZ")
   expect reader.next(ring) == "A2"
 }
+
+test "a station in dial-up mode stops where it was told to, and has no gaps after that" {
+  fetch = Subscription { selectors: [], start: 0, stop: 2 }
+  var ring = Ring(3, 0), reader = reader_of([("A", fetch)])
+  add_all(edit ring, "A.BHZ A.BHZ A.BHZ")
+  expect reader.next(ring, 1) == "A0" and not reader.is_finished()
+  expect reader.next(ring) == "A1" and reader.is_finished()
+  add_all(edit ring, "A.BHZ A.BHZ A.BHZ A.BHZ")
+  expect reader.next(ring) == ""
+}

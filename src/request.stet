@@ -7,9 +7,12 @@ import ./sequence { Sequence }
 
 const max_selectors = 64
 
+// DATA asks for real-time mode. FETCH asks for dial-up mode, which sends only what's buffered.
+pub type Mode = real_time | dial_up
+
 pub type Request {
   subscriptions: Map<Station, Subscription> = Map(),
-  // The station that SELECT and DATA are about.
+  // The station that SELECT, DATA and FETCH are about.
   pub readonly current: Station? = none,
 }
 
@@ -48,9 +51,10 @@ pub fn Request.clear_selectors(edit self) -> Bool {
 }
 
 // `span` is the current station's.
-pub fn Request.start(edit self, requested: Sequence?, span: Span) -> Bool {
+pub fn Request.start(edit self, mode: Mode, requested: Sequence?, span: Span) -> Bool {
   edit subscription = @subscriptions.get(@current else return false) else return false
   subscription.start = span.resolve(requested)
+  subscription.stop = if mode is :dial_up { span.next } else { none }
   true
 }
 

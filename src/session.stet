@@ -43,8 +43,9 @@ fn handshake(edit connection: Connection, default_network: NetworkCode) -> Reque
       :bad_station => verdict(request.refuse_station())
       :select(selector) => verdict(request.select(selector))
       :clear_selectors => verdict(request.clear_selectors())
-      :start(requested) =>
-        verdict(request.current is some(station) and request.start(requested, Buffer.span(station)))
+      :start(mode, requested) => verdict(
+        request.current is some(station) and request.start(mode, requested, Buffer.span(station))
+      )
       :bad_start => verdict(request.refuse_start())
       :end if not request.is_empty() => return request
       :end | :unknown => error_reply
@@ -60,20 +61,39 @@ fn verdict(is_accepted: Bool) -> Str {
 
 // Sends the client its records, those that are buffered and then each as it arrives.
 fn transfer(edit connection: Connection, take reader: Reader, default_network: NetworkCode) {
+  var is_input_open = true
   loop {
     send_batch(edit connection, Buffer.read(edit reader))
+    if reader.is_finished() { return connection.send("END") }
     if take_command(edit connection, default_network) is some(next) {
       // A client reads only packets by now, so it couldn't find its place again after a refusal.
-      return if next is not :bye { connection.send(error_reply) }
+      if next is not :bye { connection.send(error_reply) }
+      return
     }
 
     if listener.is_draining() { fail EndReason.draining }
-    _ = connection.wait_for_more_input_or(
-      buffer.record_added,
-      forever,
-      () => Buffer.has_more(reader.position),
-    )
+    if is_input_open {
+      is_input_open = wait_for_work(edit connection, reader.position)
+    }
+
+    // A client that has closed its side may still be reading, so it gets what's buffered. It isn't
+    // kept after that, since on a quiet station nothing would ever show that it had gone.
+    if not is_input_open and not Buffer.has_more(reader.position) { return }
+    _ = tasks.yield_now()
   }
+}
+
+// Waits for a record at `position` or for input. Returns false if the client will send no more.
+fn wait_for_work(edit connection: Connection, position: Int) -> Bool {
+  _ = connection.wait_for_more_input_or(
+    buffer.record_added,
+    forever,
+    () => Buffer.has_more(position),
+  ) catch :closed {
+    return false
+  }
+
+  true
 }
 
 fn send_batch(edit connection: Connection, batch: Batch) {
