@@ -19,6 +19,15 @@ pub Station is Shown {
   fn text(self) -> Text { "{@network}_{@code}" }
 }
 
+pub Station is FromText {
+  misfit = "must be a station such as IU_ANMO"
+
+  fn read(text: Str) -> Station? {
+    (network, code) = text.cut('_')
+    Station.of(network, try code)
+  }
+}
+
 // The types of record: data, event, calibration, blockette, timing and log.
 pub const record_types = ascii_set("DECOTL")
 

@@ -5,7 +5,8 @@ import tasks
 import server/listener
 import ./buffer { Buffer, SharedRing }
 import ./feed
-import ./label { NetworkCode }
+import ./generator
+import ./label { NetworkCode, Station }
 import ./ring { Capacity, Ring }
 import ./sequence { Sequence }
 import ./session
@@ -15,6 +16,7 @@ data Options is cli.Cli {
   listen: net.Address,          // where clients connect
   network: NetworkCode = "XX",  // the network of a station that's named without one
   feed_port: net.Port?,         // the port on 127.0.0.1 that takes records
+  generate: List<Station>,      // a station to make up records for, such as XX_DEMO
   records: Capacity = 100_000,  // how many records the buffer holds
   first_sequence: Sequence?,    // each station's first number, in decimal (default: random)
 }
@@ -28,20 +30,22 @@ fn main() {
   first_sequence = options.first_sequence else Random.below(sequence.modulus)
   with Buffer = SharedRing { ring: Ring(options.records, first_sequence) } {
     _ = tasks.all(
-      () => serve_clients(options.listen, options.network),
+      () => serve_clients(options),
       () => if options.feed_port is some(port) { serve_feed(port) },
     )
   }
 }
 
-fn serve_clients(address: net.Address, default_network: NetworkCode) {
+fn serve_clients(options: Options) {
+  address = options.listen
   has_listened = listener.serve(
     address.host,
     address.port,
     session.options,
     port => Console.line("listening on {address.line_with_port(port)}"),
-    connection => session.serve(edit connection, default_network),
+    connection => session.serve(edit connection, options.network),
     session.send_goodbye,
+    background: () => generator.run(Set.of(options.generate).keys()),
   )
   if not has_listened { tasks.quit(1) }
 }

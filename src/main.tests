@@ -294,3 +294,29 @@ test "a station in real-time mode carries on after one in dial-up mode has stopp
     expect receive("a") == packets("000000:3")
   })
 }
+
+test "the generator makes a record a second for each channel, with no gap between them" {
+  with_server("--first-sequence 0 --generate XX_A --generate XX_B --generate XX_A", () => {
+    wait(5s)
+    ask("a", "STATION A,SELECT HHZ,FETCH 0")
+    received = write_bytes("a", "END\r", 1s).bytes().strip_suffix("END") else panic("no END")
+    expect received.size == 5 * 520
+    first_second = Int(received[8 + 26])
+    for i, bytes in received.chunks(520).list() {
+      expect bytes[..28] == "SL{(3 * i).hex(6).upper_ascii()}000000D A    00HHZXX"
+      expect bytes[8 + 26] == (first_second + i) % 60
+    }
+
+    expect send("b", "CAT\r") == "XX A    \r\nXX B    \r\nEND"
+  })
+}
+
+test "the generator carries on after the clock is set" {
+  with_server("--generate XX_A", () => {
+    scenarios.move_clock(each(-1h, 1h))
+    wait(2s)
+    ask("a", "STATION A")
+    wait(3s)
+    expect 9 <= write_bytes("a", "END\r", 1s).bytes().size / 520 <= 12
+  })
+}
