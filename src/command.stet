@@ -1,4 +1,5 @@
 // The commands that a client sends, and how they're spelled.
+import ./info { Level }
 import ./label { NetworkCode, Station }
 import ./request { Mode }
 import ./selector { Selector }
@@ -7,6 +8,7 @@ import ./sequence { Sequence }
 pub type Command =
   | hello
   | cat
+  | info(Level?)  // The level is none if the server doesn't have it.
   | bye
   | station(Station)
   | bad_station
@@ -24,6 +26,7 @@ pub fn parse(line: [u8], default_network: NetworkCode) -> Command {
   match words {
     ["HELLO"] => :hello
     ["CAT"] => :cat
+    ["INFO", level] => :info(Level.from_name(level.lower_ascii()))
     ["BYE"] => :bye
     ["STATION", code] => :station(Station.of(default_network, code) else return :bad_station)
     ["STATION", code, network] => :station(Station.of(network, code) else return :bad_station)

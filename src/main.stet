@@ -38,12 +38,13 @@ fn main() {
 
 fn serve_clients(options: Options) {
   address = options.listen
+  settings = session.Settings { default_network: options.network, started: Clock.now() }
   has_listened = listener.serve(
     address.host,
     address.port,
     session.options,
     port => Console.line("listening on {address.line_with_port(port)}"),
-    connection => session.serve(edit connection, options.network),
+    connection => session.serve(edit connection, settings),
     session.send_goodbye,
     background: () => generator.run(Set.of(options.generate).keys()),
   )

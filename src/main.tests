@@ -320,3 +320,47 @@ test "the generator carries on after the clock is set" {
     expect 9 <= write_bytes("a", "END\r", 1s).bytes().size / 520 <= 12
   })
 }
+
+// Returns the XML in INFO packets, after checking their headers.
+fn info_text(bytes: [u8], channel: Str = "INF") -> Text {
+  var text = ""
+  for at in 0..bytes.size by 520 {
+    expect bytes[at..at + 8] == if at + 520 < bytes.size { "SLINFO *" } else { "SLINFO  " }
+    record = bytes[at + 8..at + 520]
+    expect record[15..18] == channel
+    text.add(record[64..64 + Int(record.be16(30) else panic("too short"))].utf8_lossy())
+  }
+
+  text
+}
+
+fn ask_info(level: Str) -> List<u8> { write_bytes("a", "INFO {level}\r", 1s).bytes() }
+
+test "INFO describes the server and its stations" {
+  with_server("--first-sequence 16777215 --records 5", () => {
+    for code in ["A", "B", "C", "D"] { feed_records("IU {code} 00 BHZ D", [1, 2]) }
+
+    expect info_text(ask_info("ID"))
+      .starts_with(`<?xml version="1.0"?>` + "\n" + `<seedlink software="SeedLink v3.0 `)
+    expect info_text(ask_info("capabilities")).contains(`<capability name="multistation"/>`)
+    expect info_text(ask_info("GAPS"), "ERR") == info_text(ask_info("ID"))
+
+    stations = info_text(ask_info("STATIONS"))
+    expect stations.count("<station ") == 4 and stations.ends_with("</seedlink>")
+    expect stations.contains(`"B" network="IU" description="" begin_seq="000000" end_seq="000001"`)
+    expect stations.contains(`"D" network="IU" description="" begin_seq="FFFFFF" end_seq="000001"`)
+  })
+}
+
+test "INFO is answered between packets, as a keepalive, and part of one doesn't hold them up" {
+  with_server(() => {
+    ask("a", "STATION ANMO IU")
+    expect write_bytes("a", "END\rINFO ID\r\nINFO ID\r\nINFO I", 1s).bytes().size == 2 * 520
+    feed_records("IU ANMO 00 BHZ D", [1])
+    expect receive("a") == packets("000000:1")
+    expect info_text(write_bytes("a", "D\r\n", 1s).bytes()).ends_with("</seedlink>")
+    wait(5m)
+    feed_records("IU ANMO 00 BHZ D", [2])
+    expect receive("a") == packets("000001:2")
+  })
+}

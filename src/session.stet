@@ -4,6 +4,7 @@ import tasks
 import server/listener { Connection, EndReason }
 import ./buffer { Buffer }
 import ./command { Command }
+import ./info
 import ./label { NetworkCode }
 import ./packet
 import ./reader { Batch, Gap, Reader }
@@ -14,9 +15,7 @@ const max_line_size = 255
 const line_ends = ascii_set("\r\n")
 const error_reply = "ERROR\r\n"
 
-// Clients read the protocol's version from the start of this.
-const software = "SeedLink v3.0 (Tremor Station)"
-const organization = "Tremor Station Stream Server"
+pub data Settings { default_network: NetworkCode, started: Moment }
 
 pub const options: listener.Options = listener.Options {
   write_timeout: 60s,  // A client that reads nothing for this long is dropped, and may resume.
@@ -26,18 +25,19 @@ pub const options: listener.Options = listener.Options {
   limits: tasks.Limits { cpu: :per_slice(10s), memory: 32 << 20 },
 }
 
-pub fn serve(edit connection: Connection, default_network: NetworkCode) {
-  request = handshake(edit connection, default_network) else return
-  transfer(edit connection, request.into_reader(), default_network)
+pub fn serve(edit connection: Connection, settings: Settings) {
+  request = handshake(edit connection, settings) else return
+  transfer(edit connection, request.into_reader(), settings)
 }
 
 // Answers commands until END, and returns what the client asked for, or none if it said BYE.
-fn handshake(edit connection: Connection, default_network: NetworkCode) -> Request? {
+fn handshake(edit connection: Connection, settings: Settings) -> Request? {
   var request = Request()
   loop {
-    reply: Text = match read_command(edit connection, default_network) {
-      :hello => "{software}\r\n{organization}\r\n"
-      :cat => catalog()
+    reply: List<u8> = match read_command(edit connection, settings.default_network) {
+      :hello => copy info.greeting.bytes
+      :cat => info.catalog().into_bytes()
+      :info(level) => info.packets(level, settings.started)
       :bye => return none
       :station(station) => verdict(request.choose_station(station, Buffer.span(station)))
       :bad_station => verdict(request.refuse_station())
@@ -48,28 +48,32 @@ fn handshake(edit connection: Connection, default_network: NetworkCode) -> Reque
       )
       :bad_start => verdict(request.refuse_start())
       :end if not request.is_empty() => return request
-      :end | :unknown => error_reply
+      :end | :unknown => verdict(false)
     }
 
     connection.send(reply)
   }
 }
 
-fn verdict(is_accepted: Bool) -> Str {
+fn verdict(is_accepted: Bool) -> [u8] {
   if is_accepted { "OK\r\n" } else { error_reply }
 }
 
 // Sends the client its records, those that are buffered and then each as it arrives.
-fn transfer(edit connection: Connection, take reader: Reader, default_network: NetworkCode) {
+fn transfer(edit connection: Connection, take reader: Reader, settings: Settings) {
   var is_input_open = true
   loop {
     send_batch(edit connection, Buffer.read(edit reader))
     if reader.is_finished() { return connection.send("END") }
-    if take_command(edit connection, default_network) is some(next) {
+    match take_command(edit connection, settings.default_network) {
+      none => {}
+      some(:info(level)) => connection.send(info.packets(level, settings.started))
+      some(:bye) => return
       // A client reads only packets by now, so it couldn't find its place again after a refusal.
-      if next is not :bye { connection.send(error_reply) }
-      return
+      some(_) => return connection.send(error_reply)
     }
+
+    connection.mark_idle()
 
     if listener.is_draining() { fail EndReason.draining }
     if is_input_open {
@@ -106,13 +110,6 @@ fn log_gap(gap: Gap) {
   from = sequence.format(sequence.of_number(gap.from))
   to = sequence.format(sequence.of_number(gap.to))
   Log.line("gap in {gap.station}: {from} isn't in the buffer, so a client continues from {to}")
-}
-
-// The protocol has no line ending after this END.
-fn catalog() -> Text {
-  lines = Buffer.stations()
-    .map(((station, _)) => "{station.network.pad_end(2)} {station.code.pad_end(5)}\r\n")
-  lines.join("") + "END"
 }
 
 fn read_command(edit connection: Connection, default_network: NetworkCode) -> Command {
