@@ -1,6 +1,9 @@
 // These tests run the real main on a simulated network and clock, so a wait takes no time and a
 // race can be repeated.
-import server/scenarios { checkpoint, send_sigterm, wait, write_bytes, connect_to, close }
+import tasks
+import server/scenarios {
+  checkpoint, send_sigterm, wait, write_bytes, write_bytes_until, connect_to, close,
+}
 import ./samples { payload }
 
 with scenarios
@@ -362,5 +365,66 @@ test "INFO is answered between packets, as a keepalive, and part of one doesn't 
     wait(5m)
     feed_records("IU ANMO 00 BHZ D", [2])
     expect receive("a") == packets("000001:2")
+  })
+}
+
+fn ids_in(bytes: [u8]) -> List<Int> {
+  bytes.chunks(520).map(packet => {
+    id = Int(packet.be32(8) else panic("too short"))
+    expect packet[8..] == payload(id)
+    id
+  })
+}
+
+test "a client that stops reading holds up nobody, and its gap is logged when it reads again" {
+  with_server("--first-sequence 0 --records 100", () => {
+    since = checkpoint()
+    expect subscribe("slow", "STATION ANMO IU") == [] and subscribe("fast", "STATION ANMO IU") == []
+    for round in 0..6 {
+      ids = List.filled_by(80, i => 80 * round + i)
+      feed_records("IU ANMO 00 BHZ D", ids)
+      expect ids_in(receive("fast")) == ids
+    }
+
+    expect gaps_logged(since) == []
+    received = ids_in(receive("slow"))
+    first_lost = received.size - 100
+    expect received == List.filled_by(first_lost, i => i) + List.filled_by(100, i => 380 + i)
+    from = first_lost.hex(6).upper_ascii()
+    expect gaps_logged(since)
+      == ["gap in IU_ANMO: {from} isn't in the buffer, so a client continues from 00017C"]
+  })
+}
+
+test "a client that reads nothing for a minute is dropped" {
+  with_server(() => {
+    expect subscribe("slow", "STATION ANMO IU") == []
+    feed_records("IU ANMO 00 BHZ D", List.filled_by(300, i => i))
+    wait(2m)
+    expect write_bytes("slow", [], 1s).is_closed()
+  })
+}
+
+test "clients that resume while two feeds race all see the same records in the same order" {
+  with_server("--first-sequence 16777214", () => {
+    connect_to("feed-2", 9000)
+    clients = ["a", "b"]
+    for client in clients { ask(client, "STATION ANMO IU,DATA FFFFFE") }
+
+    received = simulate(only: [], () => tasks.map_index(4, i => {
+      if i < 2 {
+        records = [10 * i, 10 * i + 1].flat_map(id => labeled("IU ANMO 00 BHZ D", id))
+        write_bytes(["feed", "feed-2"][i], records, 1s).bytes()
+      } else {
+        write_bytes_until(clients[i - 2], "END\r", 5s, reply => reply.bytes().size >= 4 * 520)
+          .bytes()
+      }
+    }))
+
+    expect received[2] == received[3]
+    expect received[2].chunks(520).map(packet => packet[2..8].utf8_lossy())
+      == ["FFFFFE", "FFFFFF", "000000", "000001"]
+    ids = ids_in(received[2])
+    expect ids.filter(id => id < 10) == [0, 1] and ids.filter(id => id >= 10) == [10, 11]
   })
 }
