@@ -1,0 +1,144 @@
+#!/usr/bin/env python3
+"""Tries the built server on real sockets, at its largest sizes and with many clients."""
+import contextlib
+import os
+import random
+import socket
+import struct
+import subprocess
+import tempfile
+import threading
+import time
+import xml.etree.ElementTree as xml
+
+PORT = int(os.environ["PORT"])
+FEED_PORT = PORT + 1
+RECORDS = int(os.environ.get("RECORDS", 100_000))  # Set this to try a larger buffer by hand.
+MODULUS = 1 << 24
+FIRST = MODULUS - 1000  # so that every long run wraps around
+
+
+@contextlib.contextmanager
+def server(expected_gaps=0):
+    with tempfile.TemporaryFile("w+") as log:
+        options = f"--listen 127.0.0.1:{PORT} --feed-port {FEED_PORT} --records {RECORDS}"
+        process = subprocess.Popen(
+            [os.environ["PROGRAM"], *options.split(), "--first-sequence", str(FIRST)],
+            stdout=subprocess.PIPE, stderr=log)
+        try:
+            assert process.stdout.readline() and process.stdout.readline(), "it didn't start"
+            yield
+            process.terminate()
+            assert process.wait(10) == 0
+        finally:
+            process.kill()
+        log.seek(0)
+        lines = log.readlines()
+        assert sum("gap in" in line for line in lines) == expected_gaps, lines[:20]
+
+
+def connect(port):
+    return socket.create_connection(("127.0.0.1", port), timeout=60)
+
+
+def payload(number):
+    return struct.pack(">Q", number) * 64
+
+
+def feed(records):
+    """Feeds pairs of a station and a number, and returns once the server has taken them all."""
+    with connect(FEED_PORT) as connection:
+        with connection.makefile("wb", 1 << 16) as out:
+            for station, number in records:
+                out.write(f"IU {station} 00 BHZ D\n".encode() + payload(number))
+        connection.shutdown(socket.SHUT_WR)
+        assert connection.recv(100) == b""
+
+
+def subscribe(commands, half_close=False):
+    with connect(PORT) as connection:
+        replies = connection.makefile("rb")
+        for at in range(0, len(commands), 1000):
+            some = commands[at:at + 1000]
+            connection.sendall("".join(command + "\r" for command in some).encode())
+            assert replies.read(4 * len(some)) == b"OK\r\n" * len(some)
+        connection.sendall(b"END\r")
+        if half_close:
+            connection.shutdown(socket.SHUT_WR)
+        return replies
+
+
+def sequence(number):
+    return f"{(FIRST + number) % MODULUS:06X}"
+
+
+def expect_packets(replies, numbers):
+    for number in numbers:
+        assert replies.read(520) == b"SL" + sequence(number).encode() + payload(number), number
+
+
+def a_client_keeps_dropping_during_a_flood():
+    with server():
+        feeder = threading.Thread(target=feed, args=[(("A", n) for n in range(RECORDS))])
+        feeder.start()
+        count, lengths = 0, random.Random(1)
+        while count < RECORDS:
+            end = min(count + lengths.randrange(RECORDS // 20), RECORDS)
+            with subscribe(["STATION A IU", f"DATA {sequence(count)}"]) as replies:
+                expect_packets(replies, range(count, end))
+            count = end
+        feeder.join()
+
+
+def an_overwritten_buffer_is_sent_whole_to_a_client_that_has_closed_its_side():
+    with server(expected_gaps=2):
+        feed(("A", n) for n in range(RECORDS + 500))
+        for action, ending in [("FETCH", b"END"), ("DATA", b"")]:
+            with subscribe(["STATION A IU", f"{action} {sequence(0)}"], half_close=True) as replies:
+                expect_packets(replies, range(500, RECORDS + 500))
+                assert replies.read() == ending
+
+
+def many_clients_follow_one_station_beside_a_stalled_one():
+    with server():
+        stalled = subscribe(["STATION B IU"])
+        feed(("B", n) for n in range(RECORDS // 2))
+        clients = [subscribe(["STATION A IU", "SELECT BH?", "DATA"]) for _ in range(500)]
+        for start in range(0, 400, 100):
+            feed(("A", n) for n in range(start, start + 100))
+            for replies in clients:
+                expect_packets(replies, range(start, start + 100))
+        expect_packets(stalled, range(RECORDS // 2))
+
+
+def a_client_takes_the_most_stations_with_the_most_selectors():
+    stations = range(10_000)
+    with server():
+        feed((station, 0) for station in stations)
+        with connect(FEED_PORT) as connection:
+            connection.sendall(b"IU EXTRA 00 BHZ D\n" + payload(0))
+            assert connection.recv(100) == b"ERROR too many stations\n"
+
+        choices = ["SELECT !LHZ"] * 63 + ["SELECT BHZ", f"DATA {sequence(0)}"]
+        with subscribe([line for n in stations for line in [f"STATION {n} IU", *choices]]) as replies:
+            expect_packets(replies, [0] * len(stations))
+
+        with connect(PORT) as connection, connection.makefile("rb") as replies:
+            connection.sendall(b"INFO STATIONS\rCAT\rBYE\r")
+            document, header = b"", None
+            while header != b"SLINFO  ":
+                header, record = replies.read(8), replies.read(512)
+                document += record[64:64 + struct.unpack(">H", record[30:32])[0]]
+            assert len(xml.fromstring(document)) == len(stations)
+            assert len(replies.readlines()) == len(stations) + 1
+
+
+for check in [
+    a_client_keeps_dropping_during_a_flood,
+    an_overwritten_buffer_is_sent_whole_to_a_client_that_has_closed_its_side,
+    many_clients_follow_one_station_beside_a_stalled_one,
+    a_client_takes_the_most_stations_with_the_most_selectors,
+]:
+    began = time.monotonic()
+    check()
+    print(f"{time.monotonic() - began:.1f} s: {check.__name__}", flush=True)
