@@ -9,6 +9,10 @@ import ./ring { Record }
 
 const max_label_size = 64
 
+// In a burst, the feed stops this often to let the clients run. That's far less than a client's
+// batch, so one that reads promptly isn't overtaken.
+const records_per_turn = 32
+
 pub const options: listener.Options = listener.Options {
   max_connections: 100,
   idle_timeout: forever,  // A sensor may be quiet for days.
@@ -24,6 +28,7 @@ fn parse_label(line: [u8]) -> (Station, Stream)? {
 }
 
 pub fn serve(edit connection: Connection) {
+  var count = 0
   loop {
     connection.mark_idle()
 
@@ -34,6 +39,9 @@ pub fn serve(edit connection: Connection) {
     if not Buffer.add(Record { station, stream, payload }) {
       return refuse(edit connection, "too many stations")
     }
+
+    count += 1
+    if count % records_per_turn == 0 { _ = tasks.sleep(0s) }
   }
 }
 
