@@ -4,6 +4,9 @@ import ./sequence
 
 // Each is "SL", six hexadecimal digits of sequence number, and the record as it was fed.
 pub fn data_packets(entries: [Entry]) -> List<u8> {
+  claim result.size == 520 * entries.size
+  claim every i, entry in entries { result[520 * i + 8..520 * i + 520] == entry.record.payload }
+
   var bytes = List<u8>()
   for entry in entries {
     bytes.extend("SL")

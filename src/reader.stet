@@ -23,12 +23,52 @@ pub type Reader {
 }
 
 pub fn Reader.new(take subscriptions: Map<Station, Subscription>) -> Reader {
+  claim result.position == 0 and identical(result.subscriptions, old subscriptions)
+  claim every station, wanted in result.subscriptions {
+    result.progress.get(station) == wanted.start
+  }
+
   progress = Map.of_pairs(subscriptions.map((station, wanted) => (station, wanted.start)))
   Reader { subscriptions, progress }
 }
 
+spec fn is_wanted(subscriptions: Map<Station, Subscription>, entry: Entry) -> Bool {
+  subscription = subscriptions.get(entry.record.station) else return false
+  subscription.start <= entry.number
+    and (subscription.stop is none or (subscription.stop is some(stop) and entry.number < stop))
+    and selector.is_selected(subscription.selectors, entry.record.stream)
+}
+
 // Looks at up to `limit` more of the ring's records, and returns those that the client wants.
 pub fn Reader.read(edit self, ring: Ring, limit: Size) -> Batch {
+  // Each batch takes up where the last left off, or else at the oldest record, and has exactly the
+  // wanted records of that stretch of the ring, unchanged and in order.
+  spec first = max(old @position, ring.oldest_position)
+  claim @position == min(first + limit, ring.next_position())
+  claim if first <= ring.next_position() {
+    stretch = ring.entries.items()[first - ring.oldest_position..@position - ring.oldest_position]
+    result.entries == stretch.filter(entry => is_wanted(@subscriptions, entry))
+  }
+
+  claim identical(@subscriptions, old @subscriptions)
+
+  // A gap is reported for each station in real-time mode whose next record has been overwritten.
+  claim if old @position <= ring.oldest_position {
+    every station, subscription in @subscriptions {
+      if subscription.stop is none
+          and (old @progress).get(station) is some(from)
+          and from < ring.span(station).oldest {
+        result.gaps.has(Gap { station, from, to: ring.span(station).oldest })
+      }
+    }
+  }
+
+  // No client is sent a record that it didn't ask for.
+  claim every entry in result.entries {
+    @subscriptions.get(entry.record.station) is some(subscription)
+      and selector.is_selected(subscription.selectors, entry.record.stream)
+  }
+
   // A reader that's past the oldest record can't have missed any.
   gaps = if @position <= ring.oldest_position { @skip_gaps(ring) } else { [] }
 

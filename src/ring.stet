@@ -1,4 +1,6 @@
 // The ring buffer, which holds the newest records of all stations in the order of their arrival.
+must only panic explicitly  // A panic while the shared ring is being changed would end the server.
+
 import ./label { Station, Stream }
 import ./sequence { Sequence }
 
@@ -18,7 +20,7 @@ pub data Record { station: Station, stream: Stream, payload: Payload }
 pub data Entry { number: Int, record: Record }
 
 // The numbers of a station's buffered records, from `oldest` up to but not including `next`.
-pub data Span { oldest: Int, next: Int }
+pub data Span { oldest: Size, next: Size }
 
 // Returns the number of the record that a client means by `requested`, or of the next to arrive if
 // it gave none. Comparing sequence numbers would go wrong where they wrap around, so this counts
@@ -32,9 +34,23 @@ pub type Ring {
   pub readonly capacity: Capacity,
   first_number: Sequence,
   pub readonly entries: Deque<Entry> = Deque(),
-  pub readonly oldest_position: Int = 0,
+  pub readonly oldest_position: Size = 0,
   // A station stays here after its last record is overwritten, so that its numbering carries on.
   pub readonly spans: Map<Station, Span> = Map(),
+}
+  claim @entries.size <= @capacity
+  claim is_numbered(@entries.items(), @spans)
+
+// Each station's records are numbered in order, with none left out, and they fill its span.
+spec fn is_numbered(entries: [Entry], spans: Map<Station, Span>) -> Bool {
+  (every i, entry in entries {
+    station = entry.record.station
+    spans.has(station) and entry.number == spans[station].oldest + count_of(entries[..i], station)
+  }) and every station, span in spans { span.next == span.oldest + count_of(entries, station) }
+}
+
+spec fn count_of(entries: [Entry], station: Station) -> Int {
+  entries.count(entry => entry.record.station == station)
 }
 
 pub fn Ring.new(capacity: Capacity, first_number: Sequence) -> Ring {
@@ -50,17 +66,98 @@ pub fn Ring.span(self, station: Station) -> Span {
 // Adds a record, which overwrites the oldest if the ring is full. Returns false, and changes
 // nothing, if its station would be one too many.
 pub fn Ring.add(edit self, take record: Record) -> Bool {
+  claim result == (old @spans.size < max_stations or (old @spans).has(old record.station))
+  claim if not result { identical(self, old self) }
+
+  // Only the oldest record is ever lost, and only when there's no room.
+  spec dropped = if (old @entries).size == old @capacity { 1 } else { 0 }
+  claim if result {
+    added = Entry { number: (old self).span(old record.station).next, record: old record }
+    @entries.items() == (old @entries).items()[dropped..] + [added]
+      and @oldest_position == old @oldest_position + dropped
+  }
+
+  // A station's numbering only moves on with its own records.
+  claim every station: Station {
+    @span(station).next
+      == (old self).span(station).next + Int(result and station == old record.station)
+  }
+
   if @spans.size >= max_stations and not @spans.has(record.station) { return false }
   if @entries.size == @capacity { @drop_oldest() }
   span = @span(record.station)
-  @spans[record.station] = Span { ..span, next: span.next + 1 }
+  next = Size.of(span.next + 1) else panic("no station is fed 2^56 records")
+  @spans[record.station] = Span { ..span, next }
   @entries.push_back(Entry { number: span.next, record })
   true
 }
 
 fn Ring.drop_oldest(edit self) {
   entry = @entries.pop_front() else return
-  span = @span(entry.record.station)
-  @spans[entry.record.station] = Span { ..span, oldest: span.oldest + 1 }
+  @spans[entry.record.station].oldest += 1
   @oldest_position += 1
+}
+
+// A client whose last record is still buffered asks for the sequence number after that record's. It
+// then starts with exactly those of the station's records that arrived later.
+pub proof fn resumes_after_its_last_record(ring: Ring, last: Size) {
+  require last < ring.entries.size
+
+  spec entries = ring.entries.items()
+  spec station = entries[last].record.station
+  spec requested = (entries[last].number + 1).floor_mod(1 << 24)
+  claim every i, entry in entries {
+    if entry.record.station == station {
+      (entry.number >= ring.span(station).resolve(requested)) == (i > last)
+    }
+  }
+
+  counts_rise(entries, station)
+  prove entries[last].number < ring.span(station).next <= entries[last].number + max_capacity
+  prove ring.span(station).resolve(requested) == entries[last].number + 1
+}
+
+// A client that asks for a number that's neither buffered nor the next to arrive starts below the
+// station's span, which a reader reports as a gap. So it gets all that's buffered.
+pub proof fn an_overwritten_place_is_recognized(ring: Ring, station: Station, requested: Sequence) {
+  require ring.span(station).next.floor_mod(1 << 24) != requested
+  require every entry in ring.entries.items() {
+    entry.record.station != station or entry.number.floor_mod(1 << 24) != requested
+  }
+
+  spec span = ring.span(station)
+  claim span.resolve(requested) < span.oldest
+  claim every entry in ring.entries.items() {
+    if entry.record.station == station { entry.number >= span.oldest }
+  }
+
+  spec entries = ring.entries.items()
+  spec offset = span.resolve(requested) - span.oldest
+  if 0 <= offset < count_of(entries, station) {
+    spec at = index_of_nth(entries, station, offset)
+    prove entries[at].number == span.resolve(requested)
+  }
+}
+
+proof fn counts_rise(entries: [Entry], station: Station) {
+  claim every i in 0..entries.size {
+    every j in i + 1..=entries.size {
+      if entries[i].record.station == station {
+        count_of(entries[..i], station) < count_of(entries[..j], station)
+      }
+    }
+  }
+}
+
+// Returns the index of the station's record that has `n` of the station's others before it.
+spec fn index_of_nth(entries: [Entry], station: Station, n: Int) -> Int {
+  claim if 0 <= n < count_of(entries, station) {
+    0 <= result < entries.size
+      and entries[result].record.station == station
+      and count_of(entries[..result], station) == n
+  }
+
+  if entries.size == 0 { return 0 }
+  earlier = entries[..entries.size - 1]
+  if n < count_of(earlier, station) { index_of_nth(earlier, station, n) } else { earlier.size }
 }

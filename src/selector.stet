@@ -24,7 +24,15 @@ pub fn parse(text: Str) -> Selector? {
   Selector { is_negative: text.starts_with("!"), pattern: [l1, l2, c1, c2, c3, record_type] }
 }
 
+spec fn fits(selector: Selector, stream: Stream) -> Bool {
+  every i in 0..6 {
+    selector.pattern[i] == '?' or selector.pattern[i] == stream.characters[i]
+  }
+}
+
 fn Selector.matches(self, stream: Stream) -> Bool {
+  claim result == fits(self, stream)
+
   for i in 0..6 {
     if @pattern[i] != wildcard and @pattern[i] != stream.characters[i] { return false }
   }
@@ -33,7 +41,16 @@ fn Selector.matches(self, stream: Stream) -> Bool {
 }
 
 // A stream has to match a positive selector, if there are any, and no negative one.
+pub spec fn is_selected(selectors: [Selector], stream: Stream) -> Bool {
+  has_positive = any selector in selectors { not selector.is_negative }
+  is_included = any selector in selectors { not selector.is_negative and fits(selector, stream) }
+  is_excluded = any selector in selectors { selector.is_negative and fits(selector, stream) }
+  (is_included or not has_positive) and not is_excluded
+}
+
 pub fn allows(selectors: [Selector], stream: Stream) -> Bool {
+  claim result == is_selected(selectors, stream)
+
   if selectors.any(selector => selector.is_negative and selector.matches(stream)) { return false }
   selectors.all(selector => selector.is_negative)
     or selectors.any(selector => not selector.is_negative and selector.matches(stream))

@@ -9,6 +9,8 @@ pub fn of_number(number: Int) -> Sequence { number.floor_mod(modulus) }
 
 // Returns the highest number up to `limit` that a client would see as `sequence`.
 pub fn latest_number(sequence: Sequence, limit: Int) -> Int {
+  claim limit - modulus < result <= limit and of_number(result) == sequence
+
   limit - (limit - sequence).floor_mod(modulus)
 }
 
@@ -20,7 +22,11 @@ pub fn parse(text: Str) -> Sequence? {
   of_number(Int(number))
 }
 
-pub fn format(sequence: Sequence) -> Text { sequence.hex(6).upper_ascii() }
+pub fn format(sequence: Sequence) -> Text {
+  claim result.size == 6
+
+  sequence.hex(6).upper_ascii()
+}
 
 expect format(of_number(0x1A)) == "00001A"
 expect format(of_number(0xFFFFFF)) == "FFFFFF"
