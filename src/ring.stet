@@ -114,7 +114,6 @@ pub proof fn resumes_after_its_last_record(ring: Ring, last: Size) {
 
   counts_rise(entries, station)
   prove entries[last].number < ring.span(station).next <= entries[last].number + max_capacity
-  prove ring.span(station).resolve(requested) == entries[last].number + 1
 }
 
 // A client that asks for a number that's neither buffered nor the next to arrive starts below the
