@@ -116,6 +116,19 @@ pub proof fn resumes_after_its_last_record(ring: Ring, last: Size) {
   prove entries[last].number < ring.span(station).next <= entries[last].number + max_capacity
 }
 
+// A client that asks for a buffered record starts with that record, even if the one before it is
+// gone.
+pub proof fn resumes_at_a_buffered_record(ring: Ring, at: Size) {
+  require at < ring.entries.size
+
+  spec entries = ring.entries.items()
+  spec station = entries[at].record.station
+  claim ring.span(station).resolve(entries[at].number.floor_mod(1 << 24)) == entries[at].number
+
+  counts_rise(entries, station)
+  prove entries[at].number < ring.span(station).next <= entries[at].number + max_capacity
+}
+
 // A client that asks for a number that's neither buffered nor the next to arrive starts below the
 // station's span, which a reader reports as a gap. So it gets all that's buffered.
 pub proof fn an_overwritten_place_is_recognized(ring: Ring, station: Station, requested: Sequence) {
