@@ -124,9 +124,6 @@ pub proof fn resumes_at_a_buffered_record(ring: Ring, at: Size) {
   spec entries = ring.entries.items()
   spec station = entries[at].record.station
   claim ring.span(station).resolve(entries[at].number.floor_mod(1 << 24)) == entries[at].number
-
-  counts_rise(entries, station)
-  prove entries[at].number < ring.span(station).next <= entries[at].number + max_capacity
 }
 
 // A client that asks for a number that's neither buffered nor the next to arrive starts below the
