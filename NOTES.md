@@ -16,3 +16,29 @@
    that's left.
 5. A slow or misbehaving client never holds up the feed or another client.
 6. The buffer holds the newest records, and never more than its size.
+
+## Other rules
+- All stations share the one buffer, so a busy station overwrites a quiet one's records. A client
+  gets the records of all its stations in the order of their arrival.
+- A gap is logged when records of a client's station are lost, even if its selectors wouldn't have
+  let them through. A number that has never been used counts as a gap too, as after a restart.
+- Numbering starts at random, so a number from before a restart is unlikely to name a buffered
+  record. If it does, the client resumes from that record.
+- STATION accepts a station that hasn't been fed yet, so a client can connect before the feed does.
+- A station with no DATA or FETCH gets its new records. Naming a station again goes on with its
+  earlier choices.
+- DATA with no number means every record that arrives after its OK, even before END.
+- Once a STATION is refused, so is every SELECT, DATA and FETCH until another STATION is accepted.
+  A refused DATA, FETCH or TIME drops its station from the request, and a refused SELECT changes
+  nothing. END is refused if there's no station.
+- With only negative selectors, a client gets everything else. `--` selects records with no location.
+- A command's case doesn't matter, and it may end with CR, LF or both. A sequence number may start
+  with 0x, and 1000000 means 000000.
+- During a transfer, any command but INFO and BYE gets ERROR, and closes the connection.
+- Once every station of a client has finished its FETCH, the server sends END and closes.
+- A client that closes its sending side gets what's buffered for it, and is then disconnected.
+- In INFO STATIONS, `end_seq` is the number that the station's next record will have. A level that
+  the server doesn't have gets the reply to INFO ID, on the channel ERR.
+- The feed's labels are in capitals. A record that's cut off by the end of its connection is dropped.
+- The limits are 10,000 stations in a run or a request, 64 selectors for a station, 255 bytes in a
+  command, 64 in a label, 100 feed connections, and 60 s of silence in a handshake or inside a record.
