@@ -14,16 +14,33 @@ pub fn latest_number(sequence: Sequence, limit: Int) -> Int {
   limit - (limit - sequence).floor_mod(modulus)
 }
 
+// Returns true if `digits` are the six capital hexadecimal digits of `number`'s low 24 bits.
+pub spec fn spells(digits: [u8], number: Int) -> Bool {
+  digits.size == 6
+    and (every digit in digits { digit is '0'..='9' | 'A'..='F' })
+    and value_of_digits(digits, 16) == number.floor_mod(1 << 24)
+}
+
 // Reads upper-case hexadecimal. Some clients put 0x first, and some add one to FFFFFF without
 // wrapping around.
 pub fn parse(text: Str) -> Sequence? {
+  claim result == match text.trim_prefix("0X").parse_digits(16) {
+    some(number) if number <= 1 << 24 => some(number.floor_mod(1 << 24))
+    else => none
+  }
+
+  // The digits in a packet's header read back as that packet's number.
+  claim every number: Int {
+    if spells(text, number) { result == number.floor_mod(1 << 24) }
+  }
+
   number = try text.trim_prefix("0X").parse_digits(16)
   if number > modulus { return none }
   of_number(Int(number))
 }
 
 pub fn format(sequence: Sequence) -> Text {
-  claim result.size == 6
+  claim spells(result, sequence)
 
   sequence.hex(6).upper_ascii()
 }
