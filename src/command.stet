@@ -21,6 +21,36 @@ pub type Command =
 
 // Case doesn't matter, and nor does the amount of space between words.
 pub fn parse(line: [u8], default_network: NetworkCode) -> Command {
+  // A station, a selector, a mode or a number is only ever the one that the line names.
+  spec said = line.utf8_lossy().upper_ascii().word_list()
+  claim if result is :station(station) {
+    said == ["STATION", station.code, station.network]
+      or (said == ["STATION", station.code] and station.network == default_network)
+  }
+
+  claim if result is :select(chosen) {
+    said.size == 2 and said[0] == "SELECT" and selector.parse(said[1]) == chosen
+  }
+
+  claim if result is :start(mode, requested) {
+    said[0] == (if mode is :dial_up { "FETCH" } else { "DATA" })
+      and (requested is none) == (said.size == 1)
+      and (said.size == 1 or requested == sequence.parse(said[1]))
+  }
+
+  // A number that's written as it is in a packet's header is always accepted.
+  claim every number: Sequence {
+    if line.starts_with("DATA ") and sequence.spells(line[5..], number) {
+      result == :start(:real_time, number)
+    }
+  }
+
+  claim every number: Sequence {
+    if line.starts_with("FETCH ") and sequence.spells(line[6..], number) {
+      result == :start(:dial_up, number)
+    }
+  }
+
   text = line.utf8_lossy().upper_ascii()
   words = text.words().list()
   match words {

@@ -7,7 +7,8 @@ test "case and spacing don't matter" {
 
 test "STATION may leave out the network, but can't have wildcards" {
   expect parse("STATION ANMO", "IU") == :station(station("ANMO"))
-  expect parse(each("STATION", "STATION * IU", "STATION A IU X"), "IU") == :bad_station
+  expect parse(each("STATION", "STATION * IU", "STATION A IU X", "STATION A*"), "IU")
+    == :bad_station
 }
 
 test "DATA and FETCH may have a sequence number, and a time after that" {
