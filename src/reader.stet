@@ -1,7 +1,7 @@
 // A client's place in the ring, and the choice of what it's sent. A reader keeps no records of its
 // own, so a slow one costs the others nothing, and just loses what's overwritten.
 import ./label { Station }
-import ./ring { Entry, Ring }
+import ./ring { Entry, Ring, numbers_rise }
 import ./selector { Selector }
 
 // What a client wants of one station: the records that its selectors allow, from the one numbered
@@ -14,15 +14,19 @@ pub data Gap { station: Station, from: Int, to: Int }
 pub data Batch { gaps: List<Gap>, entries: List<Entry> }
 
 pub type Reader {
-  subscriptions: Map<Station, Subscription>,
+  pub readonly subscriptions: Map<Station, Subscription>,
   // The position in the ring of the next record to look at.
   pub readonly position: Int = 0,
   // For each station, the number of its first record that hasn't been looked at or reported in a
   // gap.
-  progress: Map<Station, Int>,
+  pub readonly progress: Map<Station, Int>,
 }
+  claim every station, wanted in @subscriptions {
+    @progress.get(station) is some(number) and wanted.start <= number
+  }
 
 pub fn Reader.new(take subscriptions: Map<Station, Subscription>) -> Reader {
+  claim every ring: Ring { result.is_in_step(ring) }
   claim result.position == 0 and identical(result.subscriptions, old subscriptions)
   claim every station, wanted in result.subscriptions {
     result.progress.get(station) == wanted.start
@@ -32,11 +36,34 @@ pub fn Reader.new(take subscriptions: Map<Station, Subscription>) -> Reader {
   Reader { subscriptions, progress }
 }
 
-spec fn is_wanted(subscriptions: Map<Station, Subscription>, entry: Entry) -> Bool {
+// Returns true if `number` is in the range that the client asked for.
+pub spec fn Subscription.covers(self, number: Int) -> Bool {
+  @start <= number and (@stop is none or (@stop is some(stop) and number < stop))
+}
+
+pub spec fn is_wanted(subscriptions: Map<Station, Subscription>, entry: Entry) -> Bool {
   subscription = subscriptions.get(entry.record.station) else return false
-  subscription.start <= entry.number
-    and (subscription.stop is none or (subscription.stop is some(stop) and entry.number < stop))
+  subscription.covers(entry.number)
     and selector.is_selected(subscription.selectors, entry.record.stream)
+}
+
+// Returns true if the reader's two kinds of place, `position` and `progress`, agree about the ring.
+pub spec fn Reader.is_in_step(self, ring: Ring) -> Bool {
+  @position <= ring.next_position()
+    and (every station, wanted in @subscriptions {
+      number = @progress[station]
+      span = ring.span(station)
+      number <= max(wanted.start, span.next)
+        and (@position <= ring.oldest_position
+          or span.oldest <= number
+          or not wanted.covers(number))
+    })
+    and every i, entry in ring.entries.items() {
+      station = entry.record.station
+      if @subscriptions.get(station) is some(wanted) and wanted.start <= entry.number {
+        (entry.number < @progress[station]) == (ring.oldest_position + i < @position)
+      }
+    }
 }
 
 // Looks at up to `limit` more of the ring's records, and returns those that the client wants.
@@ -52,16 +79,29 @@ pub fn Reader.read(edit self, ring: Ring, limit: Size) -> Batch {
 
   claim identical(@subscriptions, old @subscriptions)
 
-  // A gap is reported for each station in real-time mode whose next record has been overwritten.
-  claim if old @position <= ring.oldest_position {
-    every station, subscription in @subscriptions {
-      if subscription.stop is none
-          and (old @progress).get(station) is some(from)
-          and from < ring.span(station).oldest {
-        result.gaps.has(Gap { station, from, to: ring.span(station).oldest })
-      }
+  // Progress moves on past each of the station's records that was looked at or lost, and no other.
+  claim if (old self).is_in_step(ring) { @is_in_step(ring) }
+  claim every station, _ in @subscriptions { @progress[station] >= (old @progress)[station] }
+
+  // In either mode, a gap is reported if the next record that the client asked for is gone, and
+  // only then. It runs from that record to the oldest that's left.
+  claim if old @position <= ring.oldest_position or (old self).is_in_step(ring) {
+    every station, wanted in @subscriptions {
+      from = (old @progress)[station]
+      to = ring.span(station).oldest
+      if wanted.covers(from) and from < to { result.gaps.has(Gap { station, from, to }) }
     }
   }
+
+  claim every gap in result.gaps {
+    @subscriptions.get(gap.station) is some(wanted)
+      and wanted.covers(gap.from)
+      and gap.from == (old @progress)[gap.station]
+      and gap.from < gap.to == ring.span(gap.station).oldest
+      and gap.to <= @progress[gap.station]
+  }
+
+  claim result.gaps.all_distinct(gap => gap.station)
 
   // No client is sent a record that it didn't ask for.
   claim every entry in result.entries {
@@ -75,7 +115,22 @@ pub fn Reader.read(edit self, ring: Ring, limit: Size) -> Batch {
   from = max(@position - ring.oldest_position, 0)
   to = min(from + limit, ring.entries.size)
   var entries = List<Entry>()
+  spec skipped = @progress
+  proof numbers_rise(ring)
   for i in from..to {
+    invariant every station, _ in @subscriptions {
+      @progress.has(station)
+        and skipped[station] <= @progress[station] <= max(skipped[station], ring.span(station).next)
+    }
+
+    invariant every j, other in ring.entries.items() {
+      station = other.record.station
+      if @subscriptions.has(station) {
+        (other.number < @progress[station]) == (other.number < skipped[station] or from <= j < i)
+          or j < from
+      }
+    }
+
     entry = ring.entries[i]
     subscription = @subscriptions.get(entry.record.station) else continue
     if subscription.wants(entry) { entries.push(entry) }
@@ -98,10 +153,31 @@ fn Subscription.has_stopped_at(self, number: Int) -> Bool { @stop is some(stop) 
 
 // Returns true if every station was asked for with FETCH, and has nothing left to send.
 pub fn Reader.is_finished(self) -> Bool {
+  claim result == every station, wanted in @subscriptions { not wanted.covers(@progress[station]) }
+
   @subscriptions.all((station, subscription) => subscription.has_stopped_at(@progress[station]))
 }
 
 fn Reader.skip_gaps(edit self, ring: Ring) -> List<Gap> {
+  claim identical(@subscriptions, old @subscriptions) and @position == old @position
+  claim every station, wanted in @subscriptions {
+    from = (old @progress)[station]
+    to = ring.span(station).oldest
+    if wanted.covers(from) and from < to {
+      result.has(Gap { station, from, to }) and @progress[station] == to
+    } else {
+      @progress[station] == from
+    }
+  }
+
+  claim result.all_distinct(gap => gap.station)
+  claim every gap in result {
+    @subscriptions.get(gap.station) is some(wanted)
+      and wanted.covers(gap.from)
+      and gap.from == (old @progress)[gap.station]
+      and gap.from < gap.to == ring.span(gap.station).oldest
+  }
+
   gaps = @subscriptions.filter_map((station, subscription) => {
     from = @progress[station]
     to = ring.span(station).oldest
@@ -112,6 +188,15 @@ fn Reader.skip_gaps(edit self, ring: Ring) -> List<Gap> {
     }
   })
 
-  for gap in gaps { @progress[gap.station] = gap.to }
+  for done, gap in gaps {
+    invariant every station, _ in @subscriptions {
+      is_done = any earlier in gaps[..done] { earlier.station == station }
+      @progress.get(station)
+        == if is_done { ring.span(station).oldest } else { (old @progress)[station] }
+    }
+
+    @progress[gap.station] = gap.to
+  }
+
   gaps
 }

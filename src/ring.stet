@@ -148,6 +148,28 @@ pub proof fn an_overwritten_place_is_recognized(ring: Ring, station: Station, re
   }
 }
 
+// A station's buffered records are inside its span, and their numbers rise.
+pub proof fn numbers_rise(ring: Ring) {
+  spec entries = ring.entries.items()
+  claim every entry in entries {
+    ring.span(entry.record.station).oldest <= entry.number < ring.span(entry.record.station).next
+  }
+
+  claim every i, earlier in entries {
+    every j, later in entries {
+      if i < j and earlier.record.station == later.record.station { earlier.number < later.number }
+    }
+  }
+
+  prove every i, entry in entries {
+    every j in i + 1..=entries.size {
+      count_of(entries[..i], entry.record.station) < count_of(entries[..j], entry.record.station)
+    }
+  } by {
+    counts_rise(entries, entry.record.station)
+  }
+}
+
 proof fn counts_rise(entries: [Entry], station: Station) {
   claim every i in 0..entries.size {
     every j in i + 1..=entries.size {
