@@ -288,6 +288,17 @@ test "FETCH sends what's buffered and then END" {
   })
 }
 
+test "a station's last DATA or FETCH replaces the one before it" {
+  with_server(() => {
+    feed_records("IU ANMO 00 BHZ D", [1, 2])
+    expect subscribe("a", "STATION ANMO IU,FETCH 0,DATA 1") == packets("000001:2")
+    expect subscribe("b", "STATION ANMO IU,FETCH 0,STATION ANMO IU,DATA") == []
+    expect subscribe("c", "STATION ANMO IU,DATA 0,FETCH 1") == concat([packets("000001:2"), "END"])
+    feed_records("IU ANMO 00 BHZ D", [3])
+    expect receive("a") == packets("000002:3") and receive("b") == packets("000002:3")
+  })
+}
+
 test "a station in real-time mode carries on after one in dial-up mode has stopped" {
   with_server(() => {
     feed_records("IU ANMO 00 BHZ D", [1])
