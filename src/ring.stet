@@ -165,8 +165,6 @@ pub proof fn numbers_rise(ring: Ring) {
     every j in i + 1..=entries.size {
       count_of(entries[..i], entry.record.station) < count_of(entries[..j], entry.record.station)
     }
-  } by {
-    counts_rise(entries, entry.record.station)
   }
 }
 
