@@ -4,6 +4,7 @@
 import ./reader { Gap, Reader, is_wanted }
 import ./request { Request }
 import ./ring { Entry, Record, Ring, numbers_rise }
+import ./label
 
 pub type Event = feed(Record) | read(limit: Size)
 
@@ -32,8 +33,24 @@ pub fn transfer(at_first: Ring, request: Request, events: [Event]) -> History {
   claim passed <= result.fed.size
     and result.sent == result.fed[..passed].filter(entry => is_owed(request, result.gaps, entry))
 
-  // A gap never has a record that's still buffered.
-  claim every gap in result.gaps { gap.to <= result.ring.span(gap.station).oldest }
+  // A FETCH ends only once that holds of all the records, and not just of those up to some place.
+  claim if result.reader.is_finished() {
+    every entry in result.fed[passed..] { not is_owed(request, result.gaps, entry) }
+  }
+
+  // A gap begins at a record that the client asked for, and has none that's still buffered.
+  claim every gap in result.gaps {
+    request.subscriptions.get(gap.station) is some(wanted)
+      and wanted.covers(gap.from)
+      and gap.from < gap.to <= result.ring.span(gap.station).oldest
+  }
+
+  // No loss is reported twice.
+  claim every i, earlier in result.gaps {
+    every j, later in result.gaps {
+      if i < j and earlier.station == later.station { earlier.to <= later.from }
+    }
+  }
 
   var ring = at_first, reader = (copy request).into_reader()
   var fed = at_first.entries.map(entry => entry), sent = List<Entry>(), gaps = List<Gap>()
@@ -43,8 +60,7 @@ pub fn transfer(at_first: Ring, request: Request, events: [Event]) -> History {
     invariant base <= ring.oldest_position and fed.size == ring.next_position() - base
     invariant fed[ring.oldest_position - base..] == ring.entries.items()
     invariant every i, entry in fed {
-      station = entry.record.station
-      (entry.number < ring.span(station).oldest) == (base + i < ring.oldest_position)
+      if base + i < ring.oldest_position { entry.number < ring.span(entry.record.station).oldest }
     }
 
     invariant every i, entry in fed {
@@ -53,17 +69,24 @@ pub fn transfer(at_first: Ring, request: Request, events: [Event]) -> History {
       }
     }
 
-    invariant every gap in gaps { gap.to <= ring.span(gap.station).oldest }
+    invariant every gap in gaps {
+      request.subscriptions.get(gap.station) is some(wanted)
+        and wanted.covers(gap.from)
+        and gap.from < gap.to <= min(ring.span(gap.station).oldest, reader.progress[gap.station])
+    }
+
+    invariant every i, earlier in gaps {
+      every j, later in gaps {
+        if i < j and earlier.station == later.station { earlier.to <= later.from }
+      }
+    }
+
     invariant sent
       == fed[..max(reader.position - base, 0)].filter(entry => is_owed(request, gaps, entry))
 
     proof numbers_rise(ring)
     match event {
-      :feed(record) => {
-        number = ring.span(record.station).next
-        if ring.add(record) { fed.push(Entry { number, record }) }
-        proof numbers_rise(ring)
-      }
+      :feed(record) => feed(edit ring, edit fed, record, reader)
       :read(limit) => {
         spec known = gaps
         spec from = max(reader.position - base, 0)
@@ -71,37 +94,71 @@ pub fn transfer(at_first: Ring, request: Request, events: [Event]) -> History {
         batch = reader.read(ring, limit)
         sent.extend(batch.entries)
         gaps.extend(batch.gaps)
-        spec to = reader.position - base
-        prove 0 <= from <= first <= to <= fed.size
-        prove every entry in fed[..from] {
-          is_owed(request, gaps, entry) == is_owed(request, known, entry)
-        }
-
-        prove every entry in fed[from..first] { not is_owed(request, gaps, entry) }
-        prove every entry in fed[first..to] {
-          is_owed(request, gaps, entry) == is_wanted(request.subscriptions, entry)
-        }
-
-        prove batch.entries
-          == fed[first..to].filter(entry => is_wanted(request.subscriptions, entry))
-        proof filter_same(
-          fed[..from],
-          entry => is_owed(request, gaps, entry),
-          entry => is_owed(request, known, entry),
+        proof a_read_extends_what_was_sent(
+          request,
+          fed,
+          known,
+          gaps,
+          from,
+          first,
+          reader.position - base,
         )
-        proof filter_none(fed[from..first], entry => is_owed(request, gaps, entry))
-        proof filter_same(
-          fed[first..to],
-          entry => is_owed(request, gaps, entry),
-          entry => is_wanted(request.subscriptions, entry),
-        )
-        proof filter_join(fed[..from], fed[from..first], entry => is_owed(request, gaps, entry))
-        proof filter_join(fed[..first], fed[first..to], entry => is_owed(request, gaps, entry))
-        prove fed[..from] + fed[from..first] == fed[..first]
-        prove fed[..first] + fed[first..to] == fed[..to]
       }
     }
   }
 
   History { ring, reader, fed, sent, gaps }
+}
+
+// Adding a record keeps a reader in step, which the claims on its next read rely on.
+fn feed(edit ring: Ring, edit fed: List<Entry>, record: Record, _reader: Reader) {
+  proved require _reader.is_in_step(ring)
+  claim _reader.is_in_step(ring)
+  claim every station: label.Station {
+    ring.span(station).oldest >= (old ring).span(station).oldest
+  }
+
+  proof numbers_rise(ring)
+  number = ring.span(record.station).next
+  if ring.add(record) { fed.push(Entry { number, record }) }
+}
+
+// A read skips the overwritten records in `from..first`, and looks at those in `first..to`. It adds
+// to the `known` gaps, which makes `gaps`.
+proof fn a_read_extends_what_was_sent(
+  request: Request,
+  fed: [Entry],
+  known: [Gap],
+  gaps: [Gap],
+  from: Int,
+  first: Int,
+  to: Int,
+) {
+  require 0 <= from <= first <= to <= fed.size
+  require every entry in fed[..from] {
+    is_owed(request, gaps, entry) == is_owed(request, known, entry)
+  }
+
+  require every entry in fed[from..first] { not is_owed(request, gaps, entry) }
+  require every entry in fed[first..to] { not is_in_a_gap(gaps, entry) }
+
+  claim fed[..to].filter(entry => is_owed(request, gaps, entry))
+    == fed[..from].filter(entry => is_owed(request, known, entry))
+      + fed[first..to].filter(entry => is_wanted(request.subscriptions, entry))
+
+  filter_same(
+    fed[..from],
+    entry => is_owed(request, gaps, entry),
+    entry => is_owed(request, known, entry),
+  )
+  filter_none(fed[from..first], entry => is_owed(request, gaps, entry))
+  filter_same(
+    fed[first..to],
+    entry => is_owed(request, gaps, entry),
+    entry => is_wanted(request.subscriptions, entry),
+  )
+  filter_join(fed[..from], fed[from..first], entry => is_owed(request, gaps, entry))
+  filter_join(fed[..first], fed[first..to], entry => is_owed(request, gaps, entry))
+  prove fed[..from] + fed[from..first] == fed[..first]
+  prove fed[..first] + fed[first..to] == fed[..to]
 }

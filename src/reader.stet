@@ -1,7 +1,7 @@
 // A client's place in the ring, and the choice of what it's sent. A reader keeps no records of its
 // own, so a slow one costs the others nothing, and just loses what's overwritten.
 import ./label { Station }
-import ./ring { Entry, Ring, numbers_rise }
+import ./ring { Entry, Ring, numbers_rise, spans_are_full }
 import ./selector { Selector }
 
 // What a client wants of one station: the records that its selectors allow, from the one numbered
@@ -103,6 +103,15 @@ pub fn Reader.read(edit self, ring: Ring, limit: Size) -> Batch {
 
   claim result.gaps.all_distinct(gap => gap.station)
 
+  // A FETCH does end, at the latest when the whole ring has been looked at.
+  claim if (old self).is_in_step(ring) and @position == ring.next_position() {
+    every station, wanted in @subscriptions {
+      if wanted.stop is some(stop) and stop <= ring.span(station).next {
+        not wanted.covers(@progress[station])
+      }
+    }
+  }
+
   // No client is sent a record that it didn't ask for.
   claim every entry in result.entries {
     @subscriptions.get(entry.record.station) is some(subscription)
@@ -117,6 +126,7 @@ pub fn Reader.read(edit self, ring: Ring, limit: Size) -> Batch {
   var entries = List<Entry>()
   spec skipped = @progress
   proof numbers_rise(ring)
+  proof spans_are_full(ring)
   for i in from..to {
     invariant every station, _ in @subscriptions {
       @progress.has(station)

@@ -54,12 +54,17 @@ spec fn count_of(entries: [Entry], station: Station) -> Int {
 }
 
 pub fn Ring.new(capacity: Capacity, first_number: Sequence) -> Ring {
+  claim result.capacity == capacity and result.next_position() == 0
+  claim every station: Station { result.span(station).next == first_number }
+
   Ring { capacity, first_number }
 }
 
 pub fn Ring.next_position(self) -> Int { @oldest_position + @entries.size }
 
 pub fn Ring.span(self, station: Station) -> Span {
+  claim result.next - result.oldest == count_of(@entries.items(), station)
+
   @spans.get(station) else Span { oldest: @first_number, next: @first_number }
 }
 
@@ -164,6 +169,23 @@ pub proof fn numbers_rise(ring: Ring) {
   prove every i, entry in entries {
     every j in i + 1..=entries.size {
       count_of(entries[..i], entry.record.station) < count_of(entries[..j], entry.record.station)
+    }
+  }
+}
+
+// A station's span is empty, or ends with the number of a buffered record.
+pub proof fn spans_are_full(ring: Ring) {
+  spec entries = ring.entries.items()
+  claim every station, span in ring.spans {
+    span.oldest == span.next or any entry in entries {
+      entry.record.station == station and entry.number + 1 == span.next
+    }
+  }
+
+  prove every station, span in ring.spans {
+    if span.oldest < span.next {
+      last = entries[index_of_nth(entries, station, span.next - span.oldest - 1)]
+      last.record.station == station and last.number + 1 == span.next
     }
   }
 }
