@@ -2,9 +2,14 @@
 // The server doesn't call this module. It drives the real ring and reader as the server does, and
 // keeps a history so that claims can speak of it.
 import ./reader { Gap, Reader, is_wanted }
-import ./request { Request }
-import ./ring { Entry, Record, Ring, numbers_rise }
-import ./label
+import ./request { Mode, Request, is_started }
+import ./ring {
+  Entry, Record, Ring, an_overwritten_place_is_recognized, numbers_rise,
+  resumes_at_a_buffered_record,
+}
+import ./selector
+import ./sequence { Sequence }
+import ./label { Station }
 
 pub type Event = feed(Record) | read(limit: Size)
 
@@ -24,6 +29,21 @@ spec fn is_in_a_gap(gaps: [Gap], entry: Entry) -> Bool {
 
 spec fn is_owed(request: Request, gaps: [Gap], entry: Entry) -> Bool {
   is_wanted(request.subscriptions, entry) and not is_in_a_gap(gaps, entry)
+}
+
+// Returns true if `fed` is the ring's records, and then records with later numbers.
+spec fn continues(ring: Ring, fed: [Entry]) -> Bool {
+  ring.entries.items().is_prefix_of(fed) and every i, entry in fed {
+    i < ring.entries.size or entry.number >= ring.span(entry.record.station).next
+  }
+}
+
+spec fn reports_lost_starts(ring: Ring, request: Request, gaps: [Gap]) -> Bool {
+  every station, wanted in request.subscriptions {
+    if wanted.covers(wanted.start) and wanted.start < ring.span(station).oldest {
+      any gap in gaps { gap.station == station and gap.from == wanted.start }
+    }
+  }
 }
 
 pub fn transfer(at_first: Ring, request: Request, events: [Event]) -> History {
@@ -52,12 +72,33 @@ pub fn transfer(at_first: Ring, request: Request, events: [Event]) -> History {
     }
   }
 
+  // A start that was already gone is reported by the first read.
+  claim if events.any(event => event is :read(_)) {
+    reports_lost_starts(at_first, request, result.gaps)
+  }
+
+  claim continues(at_first, result.fed)
+
   var ring = at_first, reader = (copy request).into_reader()
   var fed = at_first.entries.map(entry => entry), sent = List<Entry>(), gaps = List<Gap>()
   spec base = at_first.oldest_position
-  for event in events {
+  for done, event in events {
     invariant identical(reader.subscriptions, request.subscriptions) and reader.is_in_step(ring)
     invariant base <= ring.oldest_position and fed.size == ring.next_position() - base
+    invariant continues(at_first, fed)
+    invariant every station: Station {
+      ring.span(station).oldest >= at_first.span(station).oldest
+        and ring.span(station).next >= at_first.span(station).next
+    }
+
+    invariant if events[..done].any(earlier => earlier is :read(_)) {
+      reports_lost_starts(at_first, request, gaps)
+    } else {
+      reader.position == 0 and every station, wanted in request.subscriptions {
+        reader.progress[station] == wanted.start
+      }
+    }
+
     invariant fed[ring.oldest_position - base..] == ring.entries.items()
     invariant every i, entry in fed {
       if base + i < ring.oldest_position { entry.number < ring.span(entry.record.station).oldest }
@@ -110,13 +151,72 @@ pub fn transfer(at_first: Ring, request: Request, events: [Event]) -> History {
   History { ring, reader, fed, sent, gaps }
 }
 
+// Says which records a client's DATA or FETCH asks for, by their places in the history. `ring` is
+// the ring as it was at that command, and `request` is the request as it is at END.
+pub proof fn starts_where_it_was_asked_to(
+  ring: Ring,
+  request: Request,
+  station: Station,
+  mode: Mode,
+  requested: Sequence?,
+  events: [Event],
+) {
+  require request.subscriptions.get(station) is some(wanted)
+    and is_started(wanted, mode, requested, ring.span(station))
+
+  spec buffered = ring.entries.items()
+  spec wanted = request.subscriptions[station]
+  claim if transfer(ring, request, events) returns history {
+    every i, entry in history.fed {
+      if entry.record.station == station {
+        is_wanted(request.subscriptions, entry)
+          == (i >= first_place(ring, station, requested)
+            and (mode is :real_time or i < buffered.size)
+            and selector.is_selected(wanted.selectors, entry.record.stream))
+      }
+    }
+  }
+
+  // The start is reported as a gap exactly if its number is neither buffered nor the next.
+  claim if events.any(event => event is :read(_))
+      and transfer(ring, request, events) returns history {
+    is_unknown = requested is some(number)
+      and number != ring.span(station).next.floor_mod(1 << 24)
+      and place_of(ring, station, number) is none
+    is_unknown == any gap in history.gaps {
+      gap.station == station and gap.from < ring.span(station).oldest
+    }
+  }
+
+  numbers_rise(ring)
+  if requested is some(number) {
+    if place_of(ring, station, number) is some(at) {
+      resumes_at_a_buffered_record(ring, at)
+    } else if ring.span(station).next.floor_mod(1 << 24) != number {
+      an_overwritten_place_is_recognized(ring, station, number)
+    }
+  }
+}
+
+spec fn place_of(ring: Ring, station: Station, number: Sequence) -> Int? {
+  ring.entries.items().find_where(
+    entry => entry.record.station == station and entry.number.floor_mod(1 << 24) == number
+  )
+}
+
+// A client starts at the buffered record whose header has its number. With no number, or the next
+// to be used, it starts after all that's buffered. With any other, it starts at the oldest record.
+spec fn first_place(ring: Ring, station: Station, requested: Sequence?) -> Int {
+  number = requested else return ring.entries.size
+  if number == ring.span(station).next.floor_mod(1 << 24) { return ring.entries.size }
+  place_of(ring, station, number) else 0
+}
+
 // Adding a record keeps a reader in step, which the claims on its next read rely on.
 fn feed(edit ring: Ring, edit fed: List<Entry>, record: Record, _reader: Reader) {
   proved require _reader.is_in_step(ring)
   claim _reader.is_in_step(ring)
-  claim every station: label.Station {
-    ring.span(station).oldest >= (old ring).span(station).oldest
-  }
+  claim every station: Station { ring.span(station).oldest >= (old ring).span(station).oldest }
 
   proof numbers_rise(ring)
   number = ring.span(record.station).next
