@@ -28,6 +28,15 @@ fn parse_label(line: [u8]) -> (Station, Stream)? {
 }
 
 pub fn serve(edit connection: Connection) {
+  // A record goes into the buffer as it was read, under the label that came before it.
+  claim before Buffer.add(record) {
+    last Connection.read_exact returned bytes
+      and bytes == record.payload
+      and last parse_label returned some((station, stream))
+      and station == record.station
+      and stream == record.stream
+  }
+
   var count = 0
   loop {
     connection.mark_idle()

@@ -26,12 +26,35 @@ pub const options: listener.Options = listener.Options {
 }
 
 pub fn serve(edit connection: Connection, settings: Settings) {
+  claim before transfer(_, first, _) {
+    last handshake returned some(asked) and identical(first, Reader(asked.subscriptions))
+  }
+
   request = handshake(edit connection, settings) else return
   transfer(edit connection, request.into_reader(), settings)
 }
 
 // Answers commands until END, and returns what the client asked for, or none if it said BYE.
 fn handshake(edit connection: Connection, settings: Settings) -> Request? {
+  // The request is given just what the latest command said, and the span of the right station.
+  claim before Request.choose_station(_, station, span) {
+    last read_command returned :station(named)
+      and named == station
+      and last Buffer.span(station) returned span
+  }
+
+  claim before Request.select(_, selector) {
+    last read_command returned :select(named) and named == selector
+  }
+
+  claim before Request.start(request, mode, requested, span) {
+    last read_command returned :start(named, number)
+      and named == mode
+      and number == requested
+      and request.current is some(station)
+      and last Buffer.span(station) returned span
+  }
+
   var request = Request()
   loop {
     reply: List<u8> = match read_command(edit connection, settings.default_network) {
@@ -61,6 +84,18 @@ fn verdict(is_accepted: Bool) -> [u8] {
 
 // Sends the client its records, those that are buffered and then each as it arrives.
 fn transfer(edit connection: Connection, take reader: Reader, settings: Settings) {
+  // Each batch is sent once, before the next is read, and END comes only after a FETCH's last.
+  claim before send_batch(_, batch) {
+    last Buffer.read returned batch and send_batch.calls.size + 1 == Buffer.read.calls.size
+  }
+
+  claim before Buffer.read(_) { send_batch.calls.size == Buffer.read.calls.size }
+  claim before Connection.send(_, bytes) {
+    if bytes == "END" {
+      last Reader.is_finished returned true and send_batch.calls.size == Buffer.read.calls.size
+    }
+  }
+
   var is_input_open = true
   loop {
     send_batch(edit connection, Buffer.read(edit reader))
@@ -101,6 +136,11 @@ fn wait_for_work(edit connection: Connection, position: Int) -> Bool {
 }
 
 fn send_batch(edit connection: Connection, batch: Batch) {
+  claim every gap in batch.gaps { log_gap(gap) called }
+  claim before log_gap(gap) { batch.gaps.has(gap) }
+  claim before Connection.send(_, bytes) { bytes == packet.data_packets(batch.entries) }
+  claim Connection.send.calls.size == 1
+
   for gap in batch.gaps { log_gap(gap) }
   connection.send(packet.data_packets(batch.entries))
   connection.flush()
