@@ -3,6 +3,7 @@
 import contextlib
 import os
 import random
+import signal
 import socket
 import struct
 import subprocess
@@ -19,15 +20,15 @@ FIRST = MODULUS - 1000  # so that every long run wraps around
 
 
 @contextlib.contextmanager
-def server(expected_gaps=0):
+def server(expected_gaps=0, records=RECORDS):
     with tempfile.TemporaryFile("w+") as log:
-        options = f"--listen 127.0.0.1:{PORT} --feed-port {FEED_PORT} --records {RECORDS}"
+        options = f"--listen 127.0.0.1:{PORT} --feed-port {FEED_PORT} --records {records}"
         process = subprocess.Popen(
             [os.environ["PROGRAM"], *options.split(), "--first-sequence", str(FIRST)],
             stdout=subprocess.PIPE, stderr=log)
         try:
             assert process.stdout.readline() and process.stdout.readline(), "it didn't start"
-            yield
+            yield process
             process.terminate()
             assert process.wait(10) == 0
         finally:
@@ -111,6 +112,33 @@ def many_clients_follow_one_station_beside_a_stalled_one():
         expect_packets(stalled, range(RECORDS // 2))
 
 
+def expect_a_prompt_client_to_keep_up(feed_count, burst, records):
+    """A simulated feed waits at every read, so only a real one can show what a burst does."""
+    with server(records=records) as process, contextlib.ExitStack() as stack:
+        replies = stack.enter_context(subscribe(["STATION A IU"]))
+        feeds = [stack.enter_context(connect(FEED_PORT)) for _ in range(feed_count)]
+        record = b"IU A 00 BHZ D\n" + payload(0)
+
+        def expect_numbers(numbers):
+            for number in numbers:
+                assert replies.read(520) == b"SL" + sequence(number).encode() + payload(0), number
+
+        for number, connection in enumerate(feeds):  # This shows that each has been accepted.
+            connection.sendall(record)
+            expect_numbers([number])
+
+        # The bursts arrive while the server is stopped, so that it finds all of them waiting.
+        process.send_signal(signal.SIGSTOP)
+        for connection in feeds:
+            connection.sendall(record * burst)
+        process.send_signal(signal.SIGCONT)
+        expect_numbers(range(feed_count, feed_count * (burst + 1)))
+
+
+def a_burst_does_not_overtake_a_prompt_client():
+    expect_a_prompt_client_to_keep_up(feed_count=1, burst=100, records=64)
+
+
 def a_client_takes_the_most_stations_with_the_most_selectors():
     stations = range(10_000)
     with server():
@@ -137,6 +165,7 @@ for check in [
     a_client_keeps_dropping_during_a_flood,
     an_overwritten_buffer_is_sent_whole_to_a_client_that_has_closed_its_side,
     many_clients_follow_one_station_beside_a_stalled_one,
+    a_burst_does_not_overtake_a_prompt_client,
     a_client_takes_the_most_stations_with_the_most_selectors,
 ]:
     began = time.monotonic()
