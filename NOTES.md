@@ -16,6 +16,8 @@
    that's left.
 5. A slow or misbehaving client never holds up the feed or another client.
 6. The buffer holds the newest records, and never more than its size.
+7. If I'm up to date and read promptly, no burst on the feeds makes me lose a record, as long as the
+   buffer holds at least 256.
 
 ## Other rules
 - All stations share the one buffer, so a busy station overwrites a quiet one's records. A client

@@ -9,7 +9,7 @@ const batch_size = 256
 
 pub const record_added = tasks.Notify.new()
 
-pub shared port Buffer = SharedRing { add, span, stations, read, has_more }
+pub shared port Buffer = SharedRing { add, span, stations, read, next_position, has_more }
 
 pub data SharedRing { ring: Ring }
 
@@ -22,6 +22,8 @@ pub fn SharedRing.add(edit self, take record: Record) -> Bool {
 pub fn SharedRing.span(self, station: Station) -> Span { @ring.span(station) }
 
 pub fn SharedRing.read(self, edit reader: Reader) -> Batch { reader.read(@ring, batch_size) }
+
+pub fn SharedRing.next_position(self) -> Int { @ring.next_position() }
 
 pub fn SharedRing.has_more(self, position: Int) -> Bool { position < @ring.next_position() }
 

@@ -9,9 +9,11 @@ import ./ring { Record }
 
 const max_label_size = 64
 
-// In a burst, the feed stops this often to let the clients run. That's far less than a client's
-// batch, so one that reads promptly isn't overtaken.
+// In a burst, a feed stops to let the clients run once it has added this many records, or all the
+// feeds together have added the second number. Each of 100 feeds may add one more, and that's still
+// less than a client's batch, so one that reads promptly isn't overtaken.
 const records_per_turn = 32
+const records_per_turn_of_all_feeds = 128
 
 pub const options: listener.Options = listener.Options {
   max_connections: 100,
@@ -37,7 +39,7 @@ pub fn serve(edit connection: Connection) {
       and stream == record.stream
   }
 
-  var count = 0
+  var count = 0, paused_at = 0
   loop {
     connection.mark_idle()
 
@@ -50,7 +52,12 @@ pub fn serve(edit connection: Connection) {
     }
 
     count += 1
-    if count % records_per_turn == 0 { _ = tasks.sleep(0s) }
+    position = Buffer.next_position()
+    if count == records_per_turn or position - paused_at >= records_per_turn_of_all_feeds {
+      count = 0
+      paused_at = position
+      _ = tasks.sleep(0s)
+    }
   }
 }
 

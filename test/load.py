@@ -127,7 +127,8 @@ def expect_a_prompt_client_to_keep_up(feed_count, burst, records):
             connection.sendall(record)
             expect_numbers([number])
 
-        # The bursts arrive while the server is stopped, so that it finds all of them waiting.
+        # The bursts arrive while the server is stopped, so that it finds all of them waiting. Their
+        # packets have to fit in the socket, or this script would be a slow client itself.
         process.send_signal(signal.SIGSTOP)
         for connection in feeds:
             connection.sendall(record * burst)
@@ -137,6 +138,11 @@ def expect_a_prompt_client_to_keep_up(feed_count, burst, records):
 
 def a_burst_does_not_overtake_a_prompt_client():
     expect_a_prompt_client_to_keep_up(feed_count=1, burst=100, records=64)
+
+
+def bursts_on_many_feeds_at_once_do_not_overtake_a_prompt_client():
+    expect_a_prompt_client_to_keep_up(feed_count=16, burst=24, records=256)
+    expect_a_prompt_client_to_keep_up(feed_count=100, burst=4, records=256)
 
 
 def a_client_takes_the_most_stations_with_the_most_selectors():
@@ -166,6 +172,7 @@ for check in [
     an_overwritten_buffer_is_sent_whole_to_a_client_that_has_closed_its_side,
     many_clients_follow_one_station_beside_a_stalled_one,
     a_burst_does_not_overtake_a_prompt_client,
+    bursts_on_many_feeds_at_once_do_not_overtake_a_prompt_client,
     a_client_takes_the_most_stations_with_the_most_selectors,
 ]:
     began = time.monotonic()
