@@ -24,6 +24,14 @@ pub const options: listener.Options = listener.Options {
 }
 
 fn parse_label(line: [u8]) -> (Station, Stream)? {
+  claim if result is some((station, stream)) {
+    said = line.word_list()
+    said.size == 5
+      and said[0] == station.network
+      and said[1] == station.code
+      and said[2] + said[3] + said[4] == stream.characters
+  }
+
   [network, code, location, channel, record_type] =
     (try line.utf8()).words().list() else return none
   (try Station.of(network, code), try Stream.of(location, channel, record_type))

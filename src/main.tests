@@ -127,6 +127,17 @@ test "each client gets the new records that it selected, as they were fed" {
   })
 }
 
+test "a record is selected by every part of the label that it was fed with" {
+  with_server(() => {
+    expect subscribe("a", "STATION ANMO1 IU,SELECT 10BHZ.E,SELECT --LOG.L") == []
+    labels = [
+      "ANMO 10 BHZ E", "ANMO1 00 BHZ E", "ANMO1 10 BHZ D", "ANMO1 10 BHZ E", "ANMO1 -- LOG L",
+    ]
+    for id, label in labels { feed_records("IU {label}", [id]) }
+    expect receive("a") == packets("000002:3 000003:4")
+  })
+}
+
 test "a record that arrives between DATA and END isn't missed" {
   with_server(() => {
     expect send("a", "STATION ANMO IU\rDATA\r") == "OK\r\nOK\r\n"

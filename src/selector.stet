@@ -9,6 +9,18 @@ pub data Selector { is_negative: Bool, pattern: [u8; 6] }
 
 // Reads LLCCC.T, LLCCC, CCC.T, CCC or T, which may follow a `!`. What's left out matches anything.
 pub fn parse(text: Str) -> Selector? {
+  claim if result is some(selector) {
+    written = text.bytes[Int(selector.is_negative)..]
+    selector.is_negative == text.starts_with("!")
+      and selector.pattern == match written.size {
+        1 => "?????" + written
+        3 => "??" + written + "?"
+        5 if written[3] == '.' => "??" + written[..3] + written[4..]
+        5 => written + "?"
+        else => written[..5] + written[6..]
+      }
+  }
+
   body = text.trim_prefix("!")
   full = match body.size {
     1 => "?????.{body}"
