@@ -5,7 +5,7 @@ import ./reader { Batch, Reader }
 import ./ring { Record, Ring, Span }
 
 // How many records a client looks at before the other tasks get a turn.
-const batch_size = 256
+pub const batch_size = 256
 
 pub const record_added = tasks.Notify.new()
 

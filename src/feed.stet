@@ -8,15 +8,18 @@ import ./label { Station, Stream }
 import ./ring { Record }
 
 const max_label_size = 64
+const max_feeds = 100
 
 // In a burst, a feed stops to let the clients run once it has added this many records, or all the
-// feeds together have added the second number. Each of 100 feeds may add one more, and that's still
+// feeds together have added the second number. Each feed may add one more, and that's still
 // less than a client's batch, so one that reads promptly isn't overtaken.
 const records_per_turn = 32
 const records_per_turn_of_all_feeds = 128
 
+claim records_per_turn_of_all_feeds + max_feeds <= buffer.batch_size
+
 pub const options: listener.Options = listener.Options {
-  max_connections: 100,
+  max_connections: max_feeds,
   idle_timeout: forever,  // A sensor may be quiet for days.
   read_timeout: 60s,
   shutdown_timeout: 4s,

@@ -113,6 +113,40 @@ test "a record that's cut off isn't taken" {
   })
 }
 
+test "a label may have 64 bytes" {
+  with_server(() => {
+    feed_records("IU ANMO 00 BHZ D".pad_end(64), [1])
+    reply = write_bytes("feed", labeled("IU COLA 00 BHZ D".pad_end(65), 2), 1s)
+    expect reply.bytes() == "ERROR bad label\n" and reply.is_closed()
+    expect send("a", "CAT\r\n") == "IU ANMO \r\nEND"
+  })
+}
+
+test "a feed too many is refused, and the others carry on" {
+  with_server(() => {
+    for i in 0..=100 {
+      connect_to("feed-{i}", 9000)
+      reply =
+        write_bytes("feed-{i}", labeled("IU ANMO 00 BHZ D", i), if i < 100 { 10ms } else { 10s })
+      expect reply.bytes() == if i < 100 { "" } else { "ERROR busy\n" }
+    }
+
+    _ = write_bytes("feed-0", labeled("IU ANMO 00 BHZ D", 7), 1s)
+    expect subscribe("a", "STATION ANMO IU,DATA 64") == packets("000064:7")
+  })
+}
+
+test "a minute of silence ends a handshake, or a feed that's inside a record" {
+  with_server(() => {
+    (name, start) = each(("a", "STATION ANMO IU\r"), ("a", "STAT"), ("feed", "IU A 00 BHZ D\nabc"))
+    _ = send(name, start)
+    wait(55s)
+    expect not write_bytes(name, [], 1s).is_closed()
+    wait(10s)
+    expect write_bytes(name, [], 1s).is_closed()
+  })
+}
+
 test "each client gets the new records that it selected, as they were fed" {
   with_server("--first-sequence 0 --network IU", () => {
     feed_records("IU ANMO 00 BHZ D", [1])
@@ -415,6 +449,16 @@ test "a client that stops reading holds up nobody, and its gap is logged when it
     from = first_lost.hex(6).upper_ascii()
     expect gaps_logged(since)
       == ["gap in IU_ANMO: {from} isn't in the buffer, so a client continues from 00017C"]
+  })
+}
+
+test "a client that reads nothing for less than a minute loses nothing" {
+  with_server(() => {
+    expect subscribe("slow", "STATION ANMO IU") == []
+    ids = List.filled_by(300, i => i)
+    feed_records("IU ANMO 00 BHZ D", ids)
+    wait(55s)
+    expect ids_in(receive("slow")) == ids
   })
 }
 

@@ -100,6 +100,39 @@ def an_overwritten_buffer_is_sent_whole_to_a_client_that_has_closed_its_side():
                 assert replies.read() == ending
 
 
+def a_client_that_has_closed_its_side_gets_a_last_record_that_is_alone_in_its_batch():
+    with server():
+        feed([("A", 0)])
+        for count in range(257, 2000, 256):
+            feed(("A", n) for n in range(count - 256, count))
+            with subscribe(["STATION A IU", f"DATA {sequence(0)}"], half_close=True) as replies:
+                expect_packets(replies, range(count))
+                assert replies.read() == b""
+
+
+def a_flood_of_costly_commands_holds_up_nobody():
+    """The flooder reads its replies at once, so the server never has to wait for it."""
+    for handshake, command in [(b"", b"CAT\r"), (b"STATION 1 IU\rEND\r", b"INFO STATIONS\r")]:
+        with server(), connect(PORT) as flooder:
+            feed((station, 0) for station in range(10_000))
+            flooder.sendall(handshake + command * 4000 + b"BYE\r")
+            flooder.recv(100)
+
+            def drain():
+                with contextlib.suppress(ConnectionResetError):
+                    while flooder.recv(1 << 20):
+                        pass
+
+            drainer = threading.Thread(target=drain, daemon=True)
+            drainer.start()
+            with subscribe(["STATION 0 IU"]) as replies:
+                feed([("0", 1)])
+                expect_packets(replies, [1])
+            assert drainer.is_alive(), "the others had to wait for the whole flood"
+            flooder.shutdown(socket.SHUT_RDWR)
+            drainer.join()
+
+
 def many_clients_follow_one_station_beside_a_stalled_one():
     with server():
         stalled = subscribe(["STATION B IU"])
@@ -170,6 +203,8 @@ def a_client_takes_the_most_stations_with_the_most_selectors():
 for check in [
     a_client_keeps_dropping_during_a_flood,
     an_overwritten_buffer_is_sent_whole_to_a_client_that_has_closed_its_side,
+    a_client_that_has_closed_its_side_gets_a_last_record_that_is_alone_in_its_batch,
+    a_flood_of_costly_commands_holds_up_nobody,
     many_clients_follow_one_station_beside_a_stalled_one,
     a_burst_does_not_overtake_a_prompt_client,
     bursts_on_many_feeds_at_once_do_not_overtake_a_prompt_client,
