@@ -1,6 +1,7 @@
 // What a client gets from a whole transfer, however its reads and the feed's records interleave.
 // The server doesn't call this module. It drives the real ring and reader as the server does, and
 // keeps a history so that claims can speak of it.
+import ./label { Station }
 import ./reader { Gap, Reader, is_wanted }
 import ./request { Mode, Request, is_started }
 import ./ring {
@@ -9,7 +10,6 @@ import ./ring {
 }
 import ./selector
 import ./sequence { Sequence }
-import ./label { Station }
 
 pub type Event = feed(Record) | read(limit: Size)
 
@@ -191,6 +191,7 @@ pub proof fn starts_where_it_was_asked_to(
   numbers_rise(ring)
   if requested is some(number) {
     if place_of(ring, station, number) is some(at) {
+      // A buffered number starts at its own record, and an unknown one below the station's span.
       resumes_at_a_buffered_record(ring, at)
     } else if ring.span(station).next.floor_mod(1 << 24) != number {
       an_overwritten_place_is_recognized(ring, station, number)
@@ -217,6 +218,11 @@ fn feed(edit ring: Ring, edit fed: List<Entry>, record: Record, _reader: Reader)
   proved require _reader.is_in_step(ring)
   claim _reader.is_in_step(ring)
   claim every station: Station { ring.span(station).oldest >= (old ring).span(station).oldest }
+  claim every i, entry in (old ring).entries.items() {
+    if (old ring).oldest_position + i < ring.oldest_position {
+      entry.number < ring.span(entry.record.station).oldest
+    }
+  }
 
   proof numbers_rise(ring)
   number = ring.span(record.station).next
@@ -251,14 +257,4 @@ proof fn a_read_extends_what_was_sent(
     entry => is_owed(request, gaps, entry),
     entry => is_owed(request, known, entry),
   )
-  filter_none(fed[from..first], entry => is_owed(request, gaps, entry))
-  filter_same(
-    fed[first..to],
-    entry => is_owed(request, gaps, entry),
-    entry => is_wanted(request.subscriptions, entry),
-  )
-  filter_join(fed[..from], fed[from..first], entry => is_owed(request, gaps, entry))
-  filter_join(fed[..first], fed[first..to], entry => is_owed(request, gaps, entry))
-  prove fed[..from] + fed[from..first] == fed[..first]
-  prove fed[..first] + fed[first..to] == fed[..to]
 }
