@@ -24,6 +24,10 @@
   gets the records of all its stations in the order of their arrival.
 - A gap is logged when records of a client's station are lost, even if its selectors wouldn't have
   let them through. A number that has never been used counts as a gap too, as after a restart.
+- If standard error is a pipe that nobody reads, the log keeps 1 MB of lines, and then drops lines,
+  gaps among them, and says how many.
+- The generator adds each second's records at once, three for each station, so a buffer that's
+  smaller than that loses some before any client has seen them.
 - Numbering starts at random, so a number from before a restart is unlikely to name a buffered
   record. If it does, the client resumes from that record.
 - STATION accepts a station that hasn't been fed yet, so a client can connect before the feed does.

@@ -56,21 +56,51 @@ disconnected.
 
 ## What's proved, and what's only tested
 
-Proved, in src/ring.stet, reader.stet, selector.stet and packet.stet:
-- The buffer never holds more than its size. A new record goes in unchanged, and overwrites only
-  the oldest, and only when the buffer is full.
+**The buffer** (src/ring.stet). It's proved that:
+- It never holds more than its size. A new record goes in unchanged, and overwrites only the oldest,
+  and only when the buffer is full.
 - Each station's buffered records are numbered in order, with no number left out.
-- A client's next batch has exactly the records that it chose from the next stretch of the buffer,
-  unchanged and in order. That stretch begins where the last one ended, or at the oldest record if
-  that place is gone. Each record's bytes go into its packet unchanged.
-- Asking for a buffered record's sequence number starts at that record, and asking for the number
-  after it starts with exactly the station's later records, wherever the counter wraps.
-- Any other number, apart from the next to be used, is recognized as a gap, and starts early enough
-  for all of the station's buffered records. In real-time mode, the first batch reports that gap.
 
-Only tested: reading commands, selectors and the feed, turning a handshake into a client's choices,
-the packets' headers, noticing the gaps of a slow client, writing gaps to the log, where FETCH ends,
-INFO, the generator, and all that happens on a socket, including that a slow client holds up nobody.
-The tests compare resuming with a model, run the server on a simulated network, and run the built
-server with 500 clients and with 10,000 stations (test/load.py). It hasn't been tried with a real
-client such as slinktool or ObsPy.
+**The handshake** (command.stet, selector.stet, request.stet and delivery.stet). It's proved that:
+- A station, selector or number that's taken from a line is the one written there. A number that's
+  written as in a packet's header is always understood, after DATA or FETCH.
+- SELECT, DATA and FETCH change only the latest station. DATA or FETCH replaces any earlier one, and
+  leaves the selectors alone.
+- DATA n asks for exactly the station's selected records from the buffered one numbered n on,
+  wherever the counter wraps. With no n, or the next to be used, it asks for just the new ones. With
+  any other n it asks for all of them, and a gap is reported. FETCH asks for the same, apart from
+  the records that arrive after it.
+
+**The transfer** (reader.stet, packet.stet and delivery.stet). However a client's reads and the
+feed's records interleave, it's proved that:
+- As far as it has read, the client is given every record that it asked for, once, in order and
+  unchanged, and no others. All that's missing is what was reported in a gap. Each read moves on by
+  a whole batch, or to the newest record.
+- A gap is reported if the client's next record of a station is gone, and only then, after DATA or
+  FETCH alike. It never has a record that's still buffered, and no loss is reported twice.
+- A FETCH is finished only once each of its records has been given or reported in a gap, and at the
+  latest when the whole buffer has been read.
+- Each packet is `SL`, its record's sequence number in six hexadecimal digits, and the record.
+
+**The connections** (session.stet and feed.stet). It's proved that:
+- The handshake gives the request only the stations, selectors and numbers that it read, and the
+  transfer starts from that request.
+- Each batch's packets are handed to the connection once, and its gaps to the log, before the next
+  batch is read. END is sent only after the last batch of a finished FETCH.
+- A fed record goes into the buffer as it was read, under the label that came before it.
+
+**Where the proofs stop.** Those about a whole transfer are of one buffer and one reader, which
+delivery.stet drives as the server does. That the server shares one buffer in that way (buffer.stet
+and main.stet) is only tested. The claims about connections say that nothing wrong is passed on, and
+not that a command is answered or a waiting client is woken.
+
+**Only tested:**
+- Cutting the input into lines and records, which lines are refused, and the replies.
+- The wording of the log, INFO, CAT and the generator.
+- All that depends on sockets and timing: the timeouts, the limit on feeds, that a slow or flooding
+  client holds up nobody, and that bursts on the feeds don't overtake a prompt client.
+
+The tests compare handshakes and resuming with plain models, and run the server on a simulated
+network. test/load.py runs the built server with 500 clients, with 10,000 stations, and with bursts,
+which the simulated network can't make. It hasn't been tried with a real client such as slinktool or
+ObsPy.
