@@ -136,6 +136,22 @@ test "a feed too many is refused, and the others carry on" {
   })
 }
 
+test "a feed that has had nothing to send yet keeps its place when there's a feed too many" {
+  with_server(() => {
+    expect send("feed", "") == ""
+    for i in 1..=100 {
+      connect_to("feed-{i}", 9000)
+      if i == 100 { wait(10s) }
+      reply =
+        write_bytes("feed-{i}", labeled("IU COLA 00 BHZ D", i), if i < 100 { 10ms } else { 10s })
+      expect reply.bytes() == if i < 100 { "" } else { "ERROR busy\n" }
+    }
+
+    feed_records("IU ANMO 00 BHZ D", [7])
+    expect subscribe("a", "STATION ANMO IU,DATA 0") == packets("000000:7")
+  })
+}
+
 test "a minute of silence ends a handshake, or a feed that's inside a record" {
   with_server(() => {
     (name, start) = each(("a", "STATION ANMO IU\r"), ("a", "STAT"), ("feed", "IU A 00 BHZ D\nabc"))
