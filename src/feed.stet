@@ -20,6 +20,7 @@ claim records_per_turn_of_all_feeds + max_feeds <= buffer.batch_size
 
 pub const options: listener.Options = listener.Options {
   max_connections: max_feeds,
+  evict_when_full: :never,
   idle_timeout: forever,  // A sensor may be quiet for days.
   read_timeout: 60s,
   shutdown_timeout: 4s,
