@@ -178,6 +178,20 @@ def bursts_on_many_feeds_at_once_do_not_overtake_a_prompt_client():
     expect_a_prompt_client_to_keep_up(feed_count=100, burst=4, records=256)
 
 
+def records_of_a(numbers):
+    return b"".join(b"IU A 00 BHZ D\n" + payload(number) for number in numbers)
+
+
+def records_that_are_fed_one_connection_after_another_stay_in_order():
+    """Like README.md's command in a loop, this doesn't wait for the server to read them."""
+    for size, count in [(1, 2000), (3000, 4)]:
+        with server(), subscribe(["STATION A IU"]) as replies:
+            for data in [records_of_a(range(n * size, (n + 1) * size)) for n in range(count)]:
+                with connect(FEED_PORT) as connection:
+                    connection.sendall(data)
+            expect_packets(replies, range(size * count))
+
+
 def a_client_takes_the_most_stations_with_the_most_selectors():
     stations = range(10_000)
     with server():
@@ -208,6 +222,7 @@ for check in [
     many_clients_follow_one_station_beside_a_stalled_one,
     a_burst_does_not_overtake_a_prompt_client,
     bursts_on_many_feeds_at_once_do_not_overtake_a_prompt_client,
+    records_that_are_fed_one_connection_after_another_stay_in_order,
     a_client_takes_the_most_stations_with_the_most_selectors,
 ]:
     began = time.monotonic()
