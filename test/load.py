@@ -192,6 +192,55 @@ def records_that_are_fed_one_connection_after_another_stay_in_order():
             expect_packets(replies, range(size * count))
 
 
+def a_new_feed_never_overtakes_what_was_written_before_it_connected():
+    """Draws runs of feeds, which end in any way, on a server that's sometimes held up."""
+    for seed in range(20):
+        draw = random.Random(seed)
+        with server() as process, contextlib.ExitStack() as stack:
+            replies = stack.enter_context(subscribe(["STATION A IU"]))
+            count, connection = 0, None
+            for _ in range(40):
+                size = draw.choice([0, 1, 1, 1, 2, 31, 33, 100, 2000])
+                data = records_of_a(range(count, count + size))
+                count += size
+                is_held_up = size <= 100 and draw.random() < 0.5  # It has to fit in the socket.
+                process.send_signal(signal.SIGSTOP if is_held_up else signal.SIGCONT)
+                connection = connection or stack.enter_context(connect(FEED_PORT))
+                connection.sendall(data)
+
+                ending = draw.choice(["goes on", "closes", "closes", "falls silent", "stalls"])
+                if ending == "closes":
+                    connection.close()
+                elif ending == "stalls":
+                    connection.sendall(records_of_a([0])[:draw.choice([5, 14, 300])])
+                if ending != "goes on":
+                    connection = None
+                time.sleep(draw.choice([0, 0, 0, 0.002]))
+
+            process.send_signal(signal.SIGCONT)
+            began = time.monotonic()
+            expect_packets(replies, range(count))
+            assert time.monotonic() - began < 30, "a stalled feed held up the later ones"
+            stack.close()
+
+
+def a_feed_that_never_pauses_does_not_shut_out_a_new_one():
+    with server(), connect(FEED_PORT) as endless, subscribe(["STATION A IU"]) as replies:
+        is_done, burst = threading.Event(), (b"IU B 00 BHZ D\n" + payload(0)) * 20_000
+
+        def flood():
+            while not is_done.is_set():
+                endless.sendall(burst)
+
+        endless.sendall(burst)
+        flooder = threading.Thread(target=flood, daemon=True)
+        flooder.start()
+        feed([("A", 0)])
+        expect_packets(replies, [0])
+        is_done.set()
+        flooder.join()
+
+
 def a_client_takes_the_most_stations_with_the_most_selectors():
     stations = range(10_000)
     with server():
@@ -223,6 +272,8 @@ for check in [
     a_burst_does_not_overtake_a_prompt_client,
     bursts_on_many_feeds_at_once_do_not_overtake_a_prompt_client,
     records_that_are_fed_one_connection_after_another_stay_in_order,
+    a_new_feed_never_overtakes_what_was_written_before_it_connected,
+    a_feed_that_never_pauses_does_not_shut_out_a_new_one,
     a_client_takes_the_most_stations_with_the_most_selectors,
 ]:
     began = time.monotonic()
