@@ -45,6 +45,9 @@
 - A client that closes its sending side gets what's buffered for it, and is then disconnected.
 - In INFO STATIONS, `end_seq` is the number that the station's next record will have. A level that
   the server doesn't have gets the reply to INFO ID, on the channel ERR.
+- Whatever was written on one feed connection before another was opened goes into the buffer first.
+  So new feeds start one at a time, each once the open ones have run out of input or added 100,000
+  more records. Records that are written on several open connections have no order among them.
 - The feed's labels are in capitals. A record that's cut off by the end of its connection is dropped.
 - The limits are 10,000 stations in a run or a request, 64 selectors for a station, 255 bytes in a
   command, 64 in a label, 100 feed connections, and 60 s of silence in a handshake or inside a record.

@@ -4,6 +4,7 @@ import net
 import tasks
 import server/listener { Connection, EndReason }
 import ./buffer { Buffer }
+import ./feed_order { FeedOrder, Member }
 import ./label { Station, Stream }
 import ./ring { Record }
 
@@ -51,9 +52,11 @@ pub fn serve(edit connection: Connection) {
       and stream == record.stream
   }
 
+  member = FeedOrder.join()
   var count = 0, paused_at = 0
   loop {
     connection.mark_idle()
+    wait_for_record(edit connection, member)
 
     // After a bad label there's no telling where the next record begins.
     (station, stream) = parse_label(connection.read_line(max_label_size))
@@ -63,6 +66,7 @@ pub fn serve(edit connection: Connection) {
       return refuse(edit connection, "too many stations")
     }
 
+    FeedOrder.count_record(member.id)
     count += 1
     position = Buffer.next_position()
     if count == records_per_turn or position - paused_at >= records_per_turn_of_all_feeds {
@@ -73,6 +77,30 @@ pub fn serve(edit connection: Connection) {
   }
 }
 
+// Waits until the next record has arrived. A feed that's out of input holds up no new feed, even if
+// it has stopped inside a record.
+fn wait_for_record(edit connection: Connection, member: Member) {
+  while not has_record(connection.buffered()) {
+    if net.read_would_block(connection.socket) {
+      FeedOrder.catch_up(member.id)
+      _ = connection.wait_for_more_input_or(
+        feed_order.changed,
+        forever,
+        () => FeedOrder.is_awaited(member.id),
+      )
+    } else {
+      connection.fill_buffer()
+    }
+  }
+}
+
+// Returns true if `input` begins with a whole record, or with enough to refuse one.
+fn has_record(input: [u8]) -> Bool {
+  (line, rest) = input.cut('\n')
+  payload = rest else return (line.strip_suffix("\r") else line).size > max_label_size
+  payload.size >= ring.record_size or parse_label(line) is none
+}
+
 fn refuse(edit connection: Connection, reason: Str) {
   Log.line("closed a feed: {reason}")
   connection.send("ERROR {reason}\n")
@@ -80,7 +108,10 @@ fn refuse(edit connection: Connection, reason: Str) {
 
 pub fn send_goodbye(socket: net.Conn, reason: EndReason) {
   match reason {
-    :full => _ = Net.write(socket, "ERROR busy\n")
+    :full => {
+      FeedOrder.forget_newcomer()
+      _ = Net.write(socket, "ERROR busy\n")
+    }
     :too_long => {
       Log.line("closed a feed: its label is too long")
       _ = Net.write(socket, "ERROR bad label\n")

@@ -1,10 +1,12 @@
 // Reads the options, and starts the listeners for clients and for the feed.
 import cli
 import net
+import serving
 import tasks
 import server/listener
 import ./buffer { Buffer, SharedRing }
 import ./feed
+import ./feed_order { FeedOrder, Feeds }
 import ./generator
 import ./label { NetworkCode, Station }
 import ./ring { Capacity, Ring }
@@ -28,7 +30,7 @@ fn main() {
   // If every run began at zero, a number that a client kept from the last run would soon name an
   // unrelated record of this one, and resuming from it would skip those before it.
   first_sequence = options.first_sequence else Random.below(sequence.modulus)
-  with Buffer = SharedRing { ring: Ring(options.records, first_sequence) } {
+  with Buffer = SharedRing { ring: Ring(options.records, first_sequence) }, FeedOrder = Feeds() {
     _ = tasks.all(
       () => serve_clients(options),
       () => if options.feed_port is some(port) { serve_feed(port) },
@@ -53,13 +55,19 @@ fn serve_clients(options: Options) {
 
 // Nothing checks who feeds records, so only this machine may.
 fn serve_feed(feed_port: net.Port) {
-  has_listened = listener.serve(
-    "127.0.0.1",
-    feed_port,
+  _serving = serving.begin()
+  socket = net.listen("127.0.0.1", feed_port) catch e {
+    Log.line("{e}")
+    tasks.quit(1)
+  }
+
+  port = LocalPort.of_conn(socket) else panic("a listening socket has a port")
+  Console.line("taking records on 127.0.0.1:{port}")
+  listener.serve_on(
+    socket,
     feed.options,
-    port => Console.line("taking records on 127.0.0.1:{port}"),
+    () => feed_order.accept(socket),
     connection => feed.serve(edit connection),
     feed.send_goodbye,
   )
-  if not has_listened { tasks.quit(1) }
 }

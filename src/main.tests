@@ -113,6 +113,26 @@ test "a record that's cut off isn't taken" {
   })
 }
 
+test "a feed that stops anywhere in a record holds up no new feed, and can carry on" {
+  with_server(() => {
+    bytes = labeled("IU ANMO 00 BHZ D".pad_end(64) + "\r", 2)
+    cut = each(0, 5, 65, 66, 67, bytes.size - 1)
+    expect subscribe("a", "STATION ANMO IU") == []
+    _ = write_bytes("feed", bytes[..cut], 1s)
+    connect_to("feed-2", 9000)
+    _ = write_bytes("feed-2", labeled("IU ANMO 00 BHZ D", 1), 1s)
+    expect receive("a") == packets("000000:1")
+    _ = write_bytes("feed", bytes[cut..], 1s)
+    expect receive("a") == packets("000001:2")
+  })
+}
+
+test "a bad label is refused without waiting for its record" {
+  with_server(() => {
+    expect send("feed", each("IU ANMO\n", "IU".pad_end(66))) == "ERROR bad label\n"
+  })
+}
+
 test "a label may have 64 bytes" {
   with_server(() => {
     feed_records("IU ANMO 00 BHZ D".pad_end(64), [1])
@@ -143,12 +163,18 @@ test "a feed that has had nothing to send yet keeps its place when there's a fee
       connect_to("feed-{i}", 9000)
       if i == 100 { wait(10s) }
       reply =
-        write_bytes("feed-{i}", labeled("IU COLA 00 BHZ D", i), if i < 100 { 10ms } else { 10s })
+        write_bytes("feed-{i}", labeled("IU COLA 00 BHZ D", i), if i < 100 { 10ms } else { 1s })
       expect reply.bytes() == if i < 100 { "" } else { "ERROR busy\n" }
     }
 
     feed_records("IU ANMO 00 BHZ D", [7])
     expect subscribe("a", "STATION ANMO IU,DATA 0") == packets("000000:7")
+
+    // The one that was refused doesn't hold up the next.
+    close("feed")
+    close("feed-100")
+    _ = write_bytes("feed-100", labeled("IU ANMO 00 BHZ D", 8), 1s)
+    expect receive("a") == packets("000001:8")
   })
 }
 

@@ -198,12 +198,13 @@ def a_new_feed_never_overtakes_what_was_written_before_it_connected():
         draw = random.Random(seed)
         with server() as process, contextlib.ExitStack() as stack:
             replies = stack.enter_context(subscribe(["STATION A IU"]))
-            count, connection = 0, None
+            count, connection, written = 0, None, 0
             for _ in range(40):
                 size = draw.choice([0, 1, 1, 1, 2, 31, 33, 100, 2000])
                 data = records_of_a(range(count, count + size))
                 count += size
-                is_held_up = size <= 100 and draw.random() < 0.5  # It has to fit in the socket.
+                written = size + (written if connection else 0)
+                is_held_up = written <= 100 and draw.random() < 0.5  # It has to fit in the socket.
                 process.send_signal(signal.SIGSTOP if is_held_up else signal.SIGCONT)
                 connection = connection or stack.enter_context(connect(FEED_PORT))
                 connection.sendall(data)
