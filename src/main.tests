@@ -412,6 +412,17 @@ test "the generator makes a record a second for each channel, with no gap betwee
   })
 }
 
+test "the generator doesn't overtake a prompt client" {
+  stations = List.filled_by(100, i => "--generate XX_{i}").join(" ")
+  with_server("--first-sequence 0 --records 256 {stations}", () => {
+    since = checkpoint()
+    ask("a", "STATION 0,DATA")
+    _ = send("a", "END\r")
+    wait(3s)
+    expect receive("a").size >= 9 * 520 and gaps_logged(since) == []
+  })
+}
+
 test "the generator carries on after the clock is set" {
   with_server("--generate XX_A", () => {
     scenarios.move_clock(each(-1h, 1h))
