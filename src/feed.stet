@@ -7,17 +7,13 @@ import ./buffer { Buffer }
 import ./feed_order { FeedOrder, Member }
 import ./label { Station, Stream }
 import ./ring { Record }
+import ./writer { Writer }
 
 const max_label_size = 64
 const max_feeds = 100
 
-// In a burst, a feed stops to let the clients run once it has added this many records, or all the
-// feeds together have added the second number. Each feed may add one more, and that's still
-// less than a client's batch, so one that reads promptly isn't overtaken.
-const records_per_turn = 32
-const records_per_turn_of_all_feeds = 128
-
-claim records_per_turn_of_all_feeds + max_feeds <= buffer.batch_size
+// With the generator, the feeds can't add more in a turn than a client reads in one.
+claim writer.records_per_turn_of_all + max_feeds + 1 <= buffer.batch_size
 
 pub const options: listener.Options = listener.Options {
   max_connections: max_feeds,
@@ -53,7 +49,7 @@ pub fn serve(edit connection: Connection) {
   }
 
   member = FeedOrder.join()
-  var count = 0, paused_at = 0
+  var output = Writer()
   loop {
     connection.mark_idle()
     wait_for_record(edit connection, member)
@@ -62,18 +58,11 @@ pub fn serve(edit connection: Connection) {
     (station, stream) = parse_label(connection.read_line(max_label_size))
       else return refuse(edit connection, "bad label")
     payload = connection.read_exact(ring.record_size)
-    if not Buffer.add(Record { station, stream, payload }) {
+    if not output.add(Record { station, stream, payload }) {
       return refuse(edit connection, "too many stations")
     }
 
     FeedOrder.count_record(member.id)
-    count += 1
-    position = Buffer.next_position()
-    if count == records_per_turn or position - paused_at >= records_per_turn_of_all_feeds {
-      count = 0
-      paused_at = position
-      _ = tasks.sleep(0s)
-    }
   }
 }
 

@@ -12,6 +12,10 @@ import ./label { NetworkCode, Station }
 import ./ring { Capacity, Ring }
 import ./sequence { Sequence }
 import ./session
+import ./writer { Writer }
+
+// Whatever adds records pauses for the clients as it goes.
+claim never uses Buffer.add except [Writer.add]
 
 // Relays seismic records to SeedLink version 3 clients.
 data Options is cli.Cli {
