@@ -16,8 +16,8 @@
    that's left.
 5. A slow or misbehaving client never holds up the feed or another client.
 6. The buffer holds the newest records, and never more than its size.
-7. If I'm up to date and read promptly, no burst on the feeds makes me lose a record, as long as the
-   buffer holds at least 256.
+7. If I'm up to date and read promptly, no burst from the feeds or the generator makes me lose a
+   record, as long as the buffer holds at least 256.
 
 ## Other rules
 - All stations share the one buffer, so a busy station overwrites a quiet one's records. A client
@@ -26,8 +26,7 @@
   let them through. A number that has never been used counts as a gap too, as after a restart.
 - If standard error is a pipe that nobody reads, the log keeps 1 MB of lines, and then drops lines,
   gaps among them, and says how many.
-- The generator adds each second's records at once, three for each station, so a buffer that's
-  smaller than that loses some before any client has seen them.
+- The generator skips any second that it's too busy to make.
 - Numbering starts at random, so a number from before a restart is unlikely to name a buffered
   record. If it does, the client resumes from that record.
 - STATION accepts a station that hasn't been fed yet, so a client can connect before the feed does.

@@ -2,10 +2,10 @@
 import math { tau }
 import random
 import tasks
-import ./buffer { Buffer }
 import ./label { Station, Stream }
 import ./miniseed
 import ./ring { Record }
+import ./writer { Writer }
 
 const channels = ["HHZ", "HHN", "HHE"]
 const samples_per_second = 100
@@ -13,20 +13,20 @@ const seconds_between_tremors = 120
 
 // Adds a record for each channel of each station as every second ends, until it's canceled.
 pub fn run(stations: [Station]) {
-  var noise = random.new(0), second = Clock.now().seconds()
+  var noise = random.new(0), second = Clock.now().seconds(), output = Writer()
   while tasks.sleep(min(Moment.from_seconds(second + 1) - Clock.now(), 1s)) is :woke {
     now = Clock.now().seconds()
 
     // If the clock is set, this goes on from the new time, as a digitizer would.
     if now > second {
-      for station in stations { add_records(station, now - 1, edit noise) }
+      for station in stations { add_records(edit output, station, now - 1, edit noise) }
     }
 
     second = now
   }
 }
 
-fn add_records(station: Station, second: Int, edit noise: random.Rng) {
+fn add_records(edit output: Writer, station: Station, second: Int, edit noise: random.Rng) {
   for i, channel in channels {
     var samples = List<u8>()
     for sample in 0..samples_per_second {
@@ -38,7 +38,7 @@ fn add_records(station: Station, second: Int, edit noise: random.Rng) {
     stream = Stream.of("00", channel, "D") else panic("not a channel")
     start = Moment.from_seconds(second)
     header = miniseed.Header { station, stream, start, samples_per_second, encoding: :int32 }
-    if not Buffer.add(Record { station, stream, payload: miniseed.record(header, samples) }) {
+    if not output.add(Record { station, stream, payload: miniseed.record(header, samples) }) {
       return Log.line("can't generate {station}: too many stations")
     }
   }
