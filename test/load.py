@@ -110,6 +110,22 @@ def a_client_that_has_closed_its_side_gets_a_last_record_that_is_alone_in_its_ba
                 assert replies.read() == b""
 
 
+def a_keepalive_does_not_cost_a_slow_client_the_end_of_its_fetch():
+    """The server has written all of it by then, but most is still in the server's socket."""
+    with server(), socket.socket() as connection, connection.makefile("rb") as replies:
+        feed(("A", n) for n in range(200))
+        connection.setsockopt(socket.SOL_SOCKET, socket.SO_RCVBUF, 16_384)
+        connection.settimeout(60)
+        connection.connect(("127.0.0.1", PORT))
+        connection.sendall(f"STATION A IU\rFETCH {sequence(0)}\rEND\r".encode())
+        assert replies.read(8) == b"OK\r\n" * 2
+        time.sleep(3)
+        connection.sendall(b"INFO ID\r")
+        time.sleep(0.1)
+        expect_packets(replies, range(200))
+        assert replies.read() == b"END"
+
+
 def a_flood_of_costly_commands_holds_up_nobody():
     """The flooder reads its replies at once, so the server never has to wait for it."""
     for handshake, command in [(b"", b"CAT\r"), (b"STATION 1 IU\rEND\r", b"INFO STATIONS\r")]:
@@ -268,6 +284,7 @@ for check in [
     a_client_keeps_dropping_during_a_flood,
     an_overwritten_buffer_is_sent_whole_to_a_client_that_has_closed_its_side,
     a_client_that_has_closed_its_side_gets_a_last_record_that_is_alone_in_its_batch,
+    a_keepalive_does_not_cost_a_slow_client_the_end_of_its_fetch,
     a_flood_of_costly_commands_holds_up_nobody,
     many_clients_follow_one_station_beside_a_stalled_one,
     a_burst_does_not_overtake_a_prompt_client,
