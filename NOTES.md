@@ -40,7 +40,9 @@
 - A command's case doesn't matter, and it may end with CR, LF or both. A sequence number may start
   with 0x, and 1000000 means 000000.
 - During a transfer, any command but INFO and BYE gets ERROR, and closes the connection.
-- Once every station of a client has finished its FETCH, the server sends END and closes.
+- Once every station of a client has finished its FETCH, the server sends END and closes its side.
+  It ignores keepalives while the client reads the rest, for up to 4 minutes or 60 s of silence. One
+  that's later than that resets the connection, and the client has to resume.
 - A client that closes its sending side gets what's buffered for it, and is then disconnected.
 - In INFO STATIONS, `end_seq` is the number that the station's next record will have. A level that
   the server doesn't have gets the reply to INFO ID, on the channel ERR.

@@ -19,6 +19,7 @@ pub data Settings { default_network: NetworkCode, started: Moment }
 
 pub const options: listener.Options = listener.Options {
   write_timeout: 60s,  // A client that reads nothing for this long is dropped, and may resume.
+  close_wait: 60s,  // Once the socket is closed, a keepalive would lose what it has yet to deliver.
   shutdown_timeout: 4s,
   files_per_connection: 0,
   memory_per_connection: 512 << 10,  // This is enough for a batch of records that waits to be sent.
