@@ -341,6 +341,18 @@ test "a place that's overwritten between DATA and END is a gap too" {
   })
 }
 
+test "a FETCH that's overwritten whole isn't logged as going on" {
+  with_server("--first-sequence 0 --records 2", () => {
+    since = checkpoint()
+    feed_records("IU ANMO 00 BHZ D", [1, 2])
+    ask("a", "STATION ANMO IU,FETCH 0")
+    feed_records("IU ANMO 00 BHZ D", [3, 4, 5, 6, 7])
+    expect write_bytes("a", "END\r", 1s).bytes() == "END"
+    expect gaps_logged(since)
+      == ["gap in IU_ANMO: a client needs 000000, but the buffer starts at 000005"]
+  })
+}
+
 test "after a restart, a number from the last run doesn't make a client skip records" {
   with_server("", () => {
     expect subscribe("a", "STATION ANMO IU") == []
