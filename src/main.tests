@@ -326,7 +326,7 @@ test "from a number that isn't buffered, the gap is logged and the oldest match 
     expect subscribe("a", "STATION ANMO IU,SELECT BHZ,DATA {requested}")
       == packets("000000:4 000001:5")
     expect gaps_logged(since)
-      == ["gap in IU_ANMO: {requested} isn't in the buffer, so a client continues from FFFFFF"]
+      == ["gap in IU_ANMO: a client needs {requested}, but the buffer starts at FFFFFF"]
   })
 }
 
@@ -513,7 +513,7 @@ test "a client that stops reading holds up nobody, and its gap is logged when it
     expect received == List.filled_by(first_lost, i => i) + List.filled_by(100, i => 380 + i)
     from = first_lost.hex(6).upper_ascii()
     expect gaps_logged(since)
-      == ["gap in IU_ANMO: {from} isn't in the buffer, so a client continues from 00017C"]
+      == ["gap in IU_ANMO: a client needs {from}, but the buffer starts at 00017C"]
   })
 }
 

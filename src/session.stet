@@ -150,7 +150,7 @@ fn send_batch(edit connection: Connection, batch: Batch) {
 fn log_gap(gap: Gap) {
   from = sequence.format(sequence.of_number(gap.from))
   to = sequence.format(sequence.of_number(gap.to))
-  Log.line("gap in {gap.station}: {from} isn't in the buffer, so a client continues from {to}")
+  Log.line("gap in {gap.station}: a client needs {from}, but the buffer starts at {to}")
 }
 
 fn read_command(edit connection: Connection, default_network: NetworkCode) -> Command {
