@@ -21,7 +21,14 @@ pub fn SharedRing.add(edit self, take record: Record) -> Bool {
 
 pub fn SharedRing.span(self, station: Station) -> Span { @ring.span(station) }
 
-pub fn SharedRing.read(self, edit reader: Reader) -> Batch { reader.read(@ring, batch_size) }
+pub fn SharedRing.read(self, edit reader: Reader) -> Batch {
+  // However large the buffer is, a client's first read takes it to a record that it hasn't had.
+  claim if (old reader).position == 0 and (old reader).is_in_step(@ring) {
+    reader.is_at_its_next_record(@ring)
+  }
+
+  reader.read(@ring, batch_size)
+}
 
 pub fn SharedRing.next_position(self) -> Int { @ring.next_position() }
 

@@ -66,6 +66,14 @@ pub spec fn Reader.is_in_step(self, ring: Ring) -> Bool {
     }
 }
 
+// Returns true if the reader is up to date, or is at a record of one of its stations that isn't
+// before that station's start.
+pub spec fn Reader.is_at_its_next_record(self, ring: Ring) -> Bool {
+  entry = ring.entries.items().get(@position - ring.oldest_position)
+    else return @position == ring.next_position()
+  @subscriptions.get(entry.record.station) is some(wanted) and wanted.start <= entry.number
+}
+
 // Looks at up to `limit` more of the ring's records, and returns those that the client wants.
 pub fn Reader.read(edit self, ring: Ring, limit: Size) -> Batch {
   // Each batch takes up where the last left off, or else at the oldest record, and has exactly the
