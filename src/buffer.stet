@@ -27,7 +27,11 @@ pub fn SharedRing.read(self, edit reader: Reader) -> Batch {
     reader.is_at_its_next_record(@ring)
   }
 
-  reader.read(@ring, batch_size)
+  // Skipping costs a lookup for each of the client's stations, so it's only done once.
+  is_first = reader.position == 0
+  batch = reader.read(@ring, batch_size)
+  if is_first { reader.skip_ahead(@ring) }
+  batch
 }
 
 pub fn SharedRing.next_position(self) -> Int { @ring.next_position() }

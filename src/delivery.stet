@@ -11,7 +11,7 @@ import ./ring {
 import ./selector
 import ./sequence { Sequence }
 
-pub type Event = feed(Record) | read(limit: Size)
+pub type Event = feed(Record) | read(limit: Size) | skip_ahead
 
 pub data History {
   ring: Ring,
@@ -128,6 +128,7 @@ pub fn transfer(at_first: Ring, request: Request, events: [Event]) -> History {
     proof numbers_rise(ring)
     match event {
       :feed(record) => feed(edit ring, edit fed, record, reader)
+      :skip_ahead => reader.skip_ahead(ring)
       :read(limit) => {
         spec known = gaps
         spec from = max(reader.position - base, 0)

@@ -161,6 +161,33 @@ pub fn Reader.read(edit self, ring: Ring, limit: Size) -> Batch {
   Batch { gaps, entries }
 }
 
+// Moves on to the next record of any of the client's stations, without looking at those before it.
+// If some may have been overwritten, it stays where it is, for a read to report that.
+pub fn Reader.skip_ahead(edit self, ring: Ring) {
+  claim identical(self, Reader { ..old self, position: @position }) and @position >= old @position
+  claim if old @position <= ring.oldest_position { @position == old @position }
+  claim if (old self).is_in_step(ring) { @is_in_step(ring) }
+  claim if (old self).is_in_step(ring) and old @position > ring.oldest_position {
+    @is_at_its_next_record(ring)
+  }
+
+  if @position <= ring.oldest_position { return }
+
+  var nearest = ring.next_position()
+  for station, _ in @subscriptions {
+    invariant every i, entry in ring.entries.items() {
+      other = entry.record.station
+      if @subscriptions.has(other) and not _rest.has(other) and ring.oldest_position + i < nearest {
+        entry.number < @progress[other]
+      }
+    }
+
+    nearest = min(nearest, ring.find(station, @progress[station]))
+  }
+
+  @position = max(@position, nearest)
+}
+
 fn Subscription.wants(self, entry: Entry) -> Bool {
   entry.number >= @start
     and not @has_stopped_at(entry.number)

@@ -11,7 +11,7 @@ const codes = ["A", "B", "C"]
 
 type Few = Int where 1 <= it <= 4
 type StationIndex = Int where 0 <= it < 3
-type Step = feed(StationIndex, is_vertical: Bool) | read(limit: Few) | reconnect
+type Step = feed(StationIndex, is_vertical: Bool) | read(limit: Few) | skip_ahead | reconnect
 
 // A record's id is its place in the list of all that were fed.
 data Fed { station: StationIndex, is_vertical: Bool }
@@ -44,6 +44,7 @@ test "nothing buffered is skipped or repeated, and every loss is reported as a g
         fed.push(Fed { station: index, is_vertical })
       }
       :reconnect => reader = connect(ring, resume_at)
+      :skip_ahead => reader.skip_ahead(ring)
       :read(limit) => {
         batch = reader.read(ring, limit)
         oldest_id = max(fed.size - capacity, 0)

@@ -2,6 +2,7 @@
 must only panic explicitly  // A panic while the shared ring is being changed would end the server.
 
 import ./label { Station, Stream }
+import ./positions { Positions }
 import ./sequence { Sequence }
 
 pub const record_size = 512
@@ -37,6 +38,8 @@ pub type Ring {
   pub readonly oldest_position: Size = 0,
   // A station stays here after its last record is overwritten, so that its numbering carries on.
   pub readonly spans: Map<Station, Span> = Map(),
+  // This lets a client resume without looking through the other stations' records.
+  index: Map<Station, Positions> = Map(),
 }
   claim @entries.size <= @capacity
   claim is_numbered(@entries.items(), @spans)
@@ -68,6 +71,30 @@ pub fn Ring.span(self, station: Station) -> Span {
   @spans.get(station) else Span { oldest: @first_number, next: @first_number }
 }
 
+// Returns the position of the station's first buffered record from `number` on, or else the next
+// position.
+pub fn Ring.find(self, station: Station, number: Int) -> Int {
+  spec entries = @entries.items()
+  spec at = result - @oldest_position
+  claim 0 <= at <= entries.size
+  claim at == entries.size
+    or (entries[at].record.station == station and entries[at].number >= number)
+  claim every entry in entries[..at] { entry.record.station != station or entry.number < number }
+
+  proof numbers_rise(self)
+  span = @span(station)
+  first = max(number, span.oldest)
+  if first >= span.next { return @next_position() }
+
+  // The index isn't proved, so its answer is checked.
+  position =
+    @index.get(station)?.queue.get(first - span.oldest) else panic("a record isn't indexed")
+  if not (@oldest_position <= position < @next_position()) { panic("the index is out of date") }
+  entry = @entries[position - @oldest_position]
+  if entry.record.station != station or entry.number != first { panic("the index is wrong") }
+  position
+}
+
 // Adds a record, which overwrites the oldest if the ring is full. Returns false, and changes
 // nothing, if its station would be one too many.
 pub fn Ring.add(edit self, take record: Record) -> Bool {
@@ -93,6 +120,7 @@ pub fn Ring.add(edit self, take record: Record) -> Bool {
   span = @span(record.station)
   next = Size.of(span.next + 1) else panic("no station is fed 2^56 records")
   @spans[record.station] = Span { ..span, next }
+  @index.get_or_insert(record.station, Positions()).add(@oldest_position + @entries.size)
   @entries.push_back(Entry { number: span.next, record })
   true
 }
@@ -100,6 +128,8 @@ pub fn Ring.add(edit self, take record: Record) -> Bool {
 fn Ring.drop_oldest(edit self) {
   entry = @entries.pop_front() else return
   @spans[entry.record.station].oldest += 1
+  edit positions = @index.get(entry.record.station) else panic("each buffered record is indexed")
+  positions.drop_oldest()
   @oldest_position += 1
 }
 

@@ -40,3 +40,24 @@ test "a station too many is refused, and the others carry on" {
   expect ring.next_position() == max_stations
   expect ring.add(record("0", "BHZ", 2))
 }
+
+type Small = Int where 1 <= it <= 8
+
+// Each run is some records of one station, so that a station's share of the ring grows and shrinks.
+test "the index finds the record that a search does" (capacity: Small, runs: List<(Bool, Small)>) {
+  var ring = Ring(capacity, 10)
+  for (is_a, count) in runs {
+    for _ in 0..count {
+      expect ring.add(record(if is_a { "A" } else { "B" }, "BHZ", 0))
+    }
+
+    entries = ring.entries.map(entry => (entry.record.station, entry.number))
+    for chosen in [station("A"), station("B"), station("C")] {
+      span = ring.span(chosen)
+      for number in span.oldest - 1..=span.next + 1 {
+        at = entries.find_where(entry => entry.0 == chosen and entry.1 >= number) else entries.size
+        expect ring.find(chosen, number) == ring.oldest_position + at
+      }
+    }
+  }
+}
