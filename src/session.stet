@@ -141,6 +141,7 @@ fn send_batch(edit connection: Connection, batch: Batch) {
   claim before log_gap(gap) { batch.gaps.has(gap) }
   claim before Connection.send(_, bytes) { bytes == packet.data_packets(batch.entries) }
   claim Connection.send.calls.size == 1
+  claim after Connection.send(_, _) returned _ { Connection.flush called }
 
   for gap in batch.gaps { log_gap(gap) }
   connection.send(packet.data_packets(batch.entries))

@@ -1,6 +1,7 @@
 #!/usr/bin/env python3
 """Tries the built server on real sockets, at its largest sizes and with many clients."""
 import contextlib
+import io
 import os
 import random
 import signal
@@ -20,12 +21,12 @@ FIRST = MODULUS - 1000  # so that every long run wraps around
 
 
 @contextlib.contextmanager
-def server(expected_gaps=0, records=RECORDS):
+def server(expected_gaps=0, records=RECORDS, **environment):
     with tempfile.TemporaryFile("w+") as log:
         options = f"--listen 127.0.0.1:{PORT} --feed-port {FEED_PORT} --records {records}"
         process = subprocess.Popen(
             [os.environ["PROGRAM"], *options.split(), "--first-sequence", str(FIRST)],
-            stdout=subprocess.PIPE, stderr=log)
+            stdout=subprocess.PIPE, stderr=log, env={**os.environ, **environment})
         try:
             assert process.stdout.readline() and process.stdout.readline(), "it didn't start"
             yield process
@@ -124,6 +125,45 @@ def a_keepalive_does_not_cost_a_slow_client_the_end_of_its_fetch():
         time.sleep(0.1)
         expect_packets(replies, range(200))
         assert replies.read() == b"END"
+
+
+def a_buffer_that_is_larger_than_the_default_keeps_all_its_records():
+    with server(records=120_000):
+        feed(("A", n) for n in range(120_000))
+        with subscribe(["STATION A IU", f"FETCH {sequence(0)}"]) as replies:
+            expect_packets(replies, range(120_000))
+
+
+def a_shutdown_ends_a_long_transfer_early_and_between_packets():
+    for half_close in [False, True]:
+        with server() as process:
+            feed(("A", n) for n in range(RECORDS))
+            with subscribe(["STATION A IU", f"DATA {sequence(0)}"], half_close) as replies:
+                expect_packets(replies, range(5000))
+                process.terminate()
+                time.sleep(0.5)
+                rest = replies.read()
+            assert len(rest) % 520 == 0 and len(rest) < 520 * (RECORDS - 5000)
+            expect_packets(io.BytesIO(rest), range(5000, 5000 + len(rest) // 520))
+            assert process.wait(10) == 0
+
+
+def a_client_too_many_is_refused_and_the_others_carry_on():
+    with server(STET_MEMORY="32M"):  # This leaves room for only a few.
+        clients = []
+        for _ in range(100):
+            with connect(PORT) as connection:
+                connection.sendall(b"STATION A IU\rEND\r")
+                replies = connection.makefile("rb")
+            reply = replies.readline()
+            if reply != b"OK\r\n":
+                break
+            clients.append(replies)
+
+        assert clients and reply == b"ERROR\r\n"
+        feed([("A", 0)])
+        for replies in clients:
+            expect_packets(replies, [0])
 
 
 def a_flood_of_costly_commands_holds_up_nobody():
@@ -285,6 +325,9 @@ for check in [
     an_overwritten_buffer_is_sent_whole_to_a_client_that_has_closed_its_side,
     a_client_that_has_closed_its_side_gets_a_last_record_that_is_alone_in_its_batch,
     a_keepalive_does_not_cost_a_slow_client_the_end_of_its_fetch,
+    a_buffer_that_is_larger_than_the_default_keeps_all_its_records,
+    a_shutdown_ends_a_long_transfer_early_and_between_packets,
+    a_client_too_many_is_refused_and_the_others_carry_on,
     a_flood_of_costly_commands_holds_up_nobody,
     many_clients_follow_one_station_beside_a_stalled_one,
     a_burst_does_not_overtake_a_prompt_client,
