@@ -43,9 +43,19 @@ pub fn serve(edit connection: Connection) {
   claim before Buffer.add(record) {
     last Connection.read_exact returned bytes
       and bytes == record.payload
-      and last parse_label returned some((station, stream))
+      and last Connection.read_line returned line
+      and last parse_label(line) returned some((station, stream))
       and station == record.station
       and stream == record.stream
+  }
+
+  // Each record is added once, before the next is read.
+  claim before Buffer.add(_) {
+    Buffer.add.calls.size + 1 == Connection.read_exact.calls.size
+  }
+
+  claim before Connection.read_line(_, _) {
+    Buffer.add.calls.size == Connection.read_line.calls.size
   }
 
   member = FeedOrder.join()
