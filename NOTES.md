@@ -5,7 +5,19 @@
   kept in memory.
 - **What about a client that's away for a whole turn of the counter?** A sequence number has 24
   bits, so once a station has had 16,777,216 more records, an old number looks like a recent one.
-  The server takes it for the recent one.
+  The server takes it for the recent one, so the client skips buffered records and no gap is logged.
+  The same can happen after a restart, with a chance of the station's buffered records in
+  16,777,216, or far more with `--first-sequence`. Telling them apart would take the records' times.
+- **Should each client have a quota?** There's none, and all share one core, so rule 5 has limits.
+  Dozens of clients that repeat INFO STATIONS about 10,000 stations slow a feed from a million
+  records a second to under 10,000. The largest request holds 7 MB, so many of them can use up the
+  memory that other clients need. A quota would also limit honest clients.
+- **Should a buffer of under 256 records be refused?** It's allowed, though a burst can overwrite
+  records in it before a prompt client has seen them. That's logged as a gap.
+- **Should a buffer that's too large for the memory be refused at the start?** It isn't. Once memory
+  runs short, feeds are disconnected, and the log says why.
+- **May the log drop gaps?** If standard error is a pipe that nobody reads, the log keeps 1 MB of
+  lines, and then drops lines and says how many. The alternative is to hold up clients.
 
 ## Rules that must always hold
 1. I get only records of the stations that I chose, and only those that my selectors let through.
@@ -24,8 +36,6 @@
   gets the records of all its stations in the order of their arrival.
 - A gap is logged when records of a client's station are lost, even if its selectors wouldn't have
   let them through. A number that has never been used counts as a gap too, as after a restart.
-- If standard error is a pipe that nobody reads, the log keeps 1 MB of lines, and then drops lines,
-  gaps among them, and says how many.
 - The generator skips any second that it's too busy to make.
 - Numbering starts at random, so a number from before a restart is unlikely to name a buffered
   record. If it does, the client resumes from that record.
@@ -52,3 +62,4 @@
 - The feed's labels are in capitals. A record that's cut off by the end of its connection is dropped.
 - The limits are 10,000 stations in a run or a request, 64 selectors for a station, 255 bytes in a
   command, 64 in a label, 100 feed connections, and 60 s of silence in a handshake or inside a record.
+  A feed too many gets `ERROR busy`, and the others keep their places, however quiet they are.

@@ -27,6 +27,8 @@ In another bash, this reads two packets of the vertical channel:
 To feed a record, send a line with its network, station, location (`--` for none), channel and type
 (one of `DECOTL`), and then exactly 512 bytes. Any number of records can follow on one connection.
 There's no reply, except that a refused record gets `ERROR` and a reason, and the connection closes.
+Records that are fed on one connection after another stay in order, but one connection that stays
+open is much faster.
 
     { echo 'IU ANMO 00 BHZ D'; head -c 512 /dev/urandom; } > /dev/tcp/127.0.0.1/18001
 
@@ -44,8 +46,9 @@ There's no reply, except that a refused record gets `ERROR` and a reason, and th
 
 Each station has its own sequence numbers, which wrap from FFFFFF to 000000. If n isn't in the
 buffer, the server logs a gap and continues from the oldest matching record. It does the same for a
-slow client whose place is overwritten. One that reads nothing for 60 s while there's data for it is
-disconnected.
+slow client whose place is overwritten. One that seems to read nothing for 60 s while there's data for
+it is disconnected, and may resume. The system reports reading in steps of up to 360 KB, so that can
+also happen to one that's behind and reads less than about 6 KB a second.
 
 **Left out:**
 - Whatever needs a record's time: `TIME` and `INFO STREAMS`, `GAPS` and `ALL`. A time after the
@@ -80,25 +83,29 @@ feed's records interleave, it's proved that:
   FETCH alike. It never has a record that's still buffered, and no loss is reported twice.
 - A FETCH is finished only once each of its records has been given or reported in a gap, and at the
   latest when the whole buffer has been read.
+- A client's first read takes it to the next record of its stations, however large the buffer is.
+  The index that finds that record isn't proved, and its answer is checked on every call.
 - Each packet is `SL`, its record's sequence number in six hexadecimal digits, and the record.
 
 **The connections** (session.stet and feed.stet). It's proved that:
 - The handshake gives the request only the stations, selectors and numbers that it read, and the
   transfer starts from that request.
-- Each batch's packets are handed to the connection once, and its gaps to the log, before the next
-  batch is read. END is sent only after the last batch of a finished FETCH.
-- A fed record goes into the buffer as it was read, under the label that came before it.
+- Each batch's packets are written to the connection once, and its gaps handed to the log, before
+  the next batch is read. END is sent only after the last batch of a finished FETCH.
+- Each record that a feed reads goes into the buffer once and unchanged, under the label that came
+  before it, and before that feed reads another.
 
 **Where the proofs stop.** Those about a whole transfer are of one buffer and one reader, which
 delivery.stet drives as the server does. That the server shares one buffer in that way (buffer.stet
 and main.stet) is only tested. The claims about connections say that nothing wrong is passed on, and
-not that a command is answered or a waiting client is woken.
+not that a command is carried out or answered, or that a waiting client is woken.
 
 **Only tested:**
 - Cutting the input into lines and records, which lines are refused, and the replies.
 - The wording of the log, INFO, CAT and the generator.
-- All that depends on sockets and timing: the timeouts, the limit on feeds, that a slow or flooding
-  client holds up nobody, and that bursts on the feeds don't overtake a prompt client.
+- All that depends on sockets and timing: the timeouts, the limits on connections, the order of
+  records from one feed connection to the next, that a slow or flooding client stops nobody, and
+  that bursts of records don't overtake a prompt client.
 
 The tests compare handshakes and resuming with plain models, and run the server on a simulated
 network. test/load.py runs the built server with 500 clients, with 10,000 stations, and with bursts,
