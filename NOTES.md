@@ -1,23 +1,7 @@
 # Notes
 
 ## Open questions
-- **Should the buffer survive a restart?** The spec only speaks of dropped connections, so it's
-  kept in memory.
-- **What about a client that's away for a whole turn of the counter?** A sequence number has 24
-  bits, so once a station has had 16,777,216 more records, an old number looks like a recent one.
-  The server takes it for the recent one, so the client skips buffered records and no gap is logged.
-  The same can happen after a restart, with a chance of the station's buffered records in
-  16,777,216, or far more with `--first-sequence`. Telling them apart would take the records' times.
-- **Should each client have a quota?** There's none, and all share one core, so rule 5 has limits.
-  Dozens of clients that repeat INFO STATIONS about 10,000 stations slow a feed from a million
-  records a second to under 10,000. The largest request holds 7 MB, so many of them can use up the
-  memory that other clients need. A quota would also limit honest clients.
-- **Should a buffer of under 256 records be refused?** It's allowed, though a burst can overwrite
-  records in it before a prompt client has seen them. That's logged as a gap.
-- **Should a buffer that's too large for the memory be refused at the start?** It isn't. Once memory
-  runs short, feeds are disconnected, and the log says why.
-- **May the log drop gaps?** If standard error is a pipe that nobody reads, the log keeps 1 MB of
-  lines, and then drops lines and says how many. The alternative is to hold up clients.
+None. README.md gives the limits that the owner has accepted.
 
 ## Rules that must always hold
 1. I get only records of the stations that I chose, and only those that my selectors let through.
@@ -29,7 +13,16 @@
 5. A slow or misbehaving client never holds up the feed or another client.
 6. The buffer holds the newest records, and never more than its size.
 7. If I'm up to date and read promptly, no burst from the feeds or the generator makes me lose a
-   record, as long as the buffer holds at least 256.
+   record, as long as the buffer holds at least 256. Nor does a slow disk.
+8. With `--data`, resuming after a restart of any kind never skips or repeats anything that's still
+   buffered, and a lost position is still logged as a gap.
+9. With `--data`, a number that I've been sent never names another record of that station, until the
+   counter has made a whole turn.
+10. An acknowledged record is lost only by being overwritten, or dropped for a smaller size. No
+    record ever comes back altered.
+11. A feed that doesn't read its acknowledgements holds up no client and no other feed.
+12. A start that finds the folder damaged or in use changes nothing, and no start or run touches the
+    folder's other files.
 
 ## Other rules
 - All stations share the one buffer, so a busy station overwrites a quiet one's records. A client
@@ -37,8 +30,19 @@
 - A gap is logged when records of a client's station are lost, even if its selectors wouldn't have
   let them through. A number that has never been used counts as a gap too, as after a restart.
 - The generator skips any second that it's too busy to make.
-- Numbering starts at random, so a number from before a restart is unlikely to name a buffered
-  record. If it does, the client resumes from that record.
+- A new station's numbering starts at random, so without `--data` a number from before a restart is
+  unlikely to name a buffered record. If it does, the client resumes from that record.
+- With `--data`, a record arrives in the buffer once it's saved. Until then it isn't sent, fetched or
+  counted, and CAT doesn't list a new station for it, though that counts toward the limit.
+- The feeds and the generator wait while a buffer's worth of records is on its way through the disk,
+  counting a size under 256 as 256 and one over 4,096 as 4,096.
+- A new folder logs `restored records=0 stations=0`. A start waits 1 s for a folder that's in use,
+  since a server that was just killed may still have it.
+- SYNC is in capitals, alone on a line that ends with LF or CR LF. Each gets its own `OK` and LF,
+  before any `ERROR`, and a feed may go on without waiting for it. A feed that has closed its sending
+  side or been refused has 60 s to read the rest. A shutdown may leave a SYNC unanswered.
+- The server closes a feed's connection only once its records are in the buffer, unless it's
+  shutting down or another feed connects first.
 - STATION accepts a station that hasn't been fed yet, so a client can connect before the feed does.
 - A station with no DATA or FETCH gets its new records. Naming a station again goes on with its
   earlier choices.
@@ -57,9 +61,10 @@
 - In INFO STATIONS, `end_seq` is the number that the station's next record will have. A level that
   the server doesn't have gets the reply to INFO ID, on the channel ERR.
 - Whatever was written on one feed connection before another was opened goes into the buffer first.
-  So new feeds start one at a time, each once the open ones have run out of input or added 100,000
-  more records. Records that are written on several open connections have no order among them.
+  So new feeds start one at a time, each once the open ones have run out of input or sent 100,000
+  more records' worth. Records that are written on several open connections have no order among
+  them.
 - The feed's labels are in capitals. A record that's cut off by the end of its connection is dropped.
-- The limits are 10,000 stations in a run or a request, 64 selectors for a station, 255 bytes in a
-  command, 64 in a label, 100 feed connections, and 60 s of silence in a handshake or inside a record.
-  A feed too many gets `ERROR busy`, and the others keep their places, however quiet they are.
+- The limits are 10,000 stations in a run, a folder or a request, 64 selectors for a station, 255
+  bytes in a command, 64 in a label, 100 feed connections, and 60 s of silence in a handshake or inside
+  a record. A feed too many gets `ERROR busy`, and the others keep their places, however quiet they are.
