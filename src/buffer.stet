@@ -11,6 +11,11 @@ pub const record_added = tasks.Notify.new()
 
 pub shared port Buffer = SharedRing { add, span, stations, read, next_position, has_more }
 
+// Waits until the buffer has had every record before `position`. Returns false if it's canceled.
+pub fn wait_for(position: Int) -> Bool {
+  record_added.wait_until(forever, () => Buffer.next_position() >= position)
+}
+
 pub data SharedRing { ring: Ring }
 
 pub fn SharedRing.add(edit self, take record: Record) -> Bool {

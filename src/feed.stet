@@ -1,11 +1,13 @@
 // The local feed, by which a digitizer or another program hands over records. Each is a label such
-// as `IU ANMO 00 BHZ D` on a line, and then 512 bytes. There's no reply unless one is refused.
+// as `IU ANMO 00 BHZ D` on a line, and then 512 bytes. There's no reply unless one is refused,
+// or the feed sends SYNC in place of a label.
 import net
 import tasks
 import server/listener { Connection, EndReason }
 import ./buffer { Buffer }
 import ./feed_order { FeedOrder, Member }
 import ./label { Station, Stream }
+import ./receipts { Owed, Receipts }
 import ./ring { Record }
 import ./writer { Writer }
 
@@ -38,7 +40,31 @@ fn parse_label(line: [u8]) -> (Station, Stream)? {
   (try Station.of(network, code), try Stream.of(location, channel, record_type))
 }
 
+// Why a feed's input has ended.
+type Ending = refused(reason: Text) | failed(EndReason)
+
 pub fn serve(edit connection: Connection) {
+  socket = connection.socket
+  with Receipts = Owed() {
+    ending = tasks.cancel_when(() => take_input(edit connection), () => receipts.send(socket))
+    match ending {
+      :refused(reason) => refuse(edit connection, reason)
+      :failed(reason) => fail reason
+    }
+  }
+}
+
+// Takes all of a feed's input, and returns once its SYNC lines have been answered.
+fn take_input(edit connection: Connection) -> Ending {
+  member = FeedOrder.join()
+  ending = Ending.refused(take_records(edit connection, member)) catch e { :failed(e) }
+  _ = take member
+  receipts.finish()
+  ending
+}
+
+// Takes records until it has to refuse one, and returns why.
+fn take_records(edit connection: Connection, member: Member) -> Text {
   // A record goes into the buffer as it was read, under the label that came before it.
   claim before Buffer.add(record) {
     last Connection.read_exact returned bytes
@@ -58,28 +84,25 @@ pub fn serve(edit connection: Connection) {
     Buffer.add.calls.size == Connection.read_line.calls.size
   }
 
-  member = FeedOrder.join()
   var output = Writer()
   loop {
     connection.mark_idle()
     wait_for_record(edit connection, member)
 
     // After a bad label there's no telling where the next record begins.
-    (station, stream) = parse_label(connection.read_line(max_label_size))
-      else return refuse(edit connection, "bad label")
+    (station, stream) = parse_label(connection.read_line(max_label_size)) else return "bad label"
     payload = connection.read_exact(ring.record_size)
-    if not output.add(Record { station, stream, payload }) {
-      return refuse(edit connection, "too many stations")
-    }
-
-    FeedOrder.count_record(member.id)
+    if not output.add(Record { station, stream, payload }) { return "too many stations" }
+    FeedOrder.count_input(member.id, ring.record_size)
   }
 }
 
 // Waits until the next record has arrived. A feed that's out of input holds up no new feed, even if
 // it has stopped inside a record.
 fn wait_for_record(edit connection: Connection, member: Member) {
-  while not has_record(connection.buffered()) {
+  loop {
+    take_syncs(edit connection, member)
+    if has_record(connection.buffered()) { return }
     if net.read_would_block(connection.socket) {
       FeedOrder.catch_up(member.id)
       _ = connection.wait_for_more_input_or(
@@ -91,6 +114,24 @@ fn wait_for_record(edit connection: Connection, member: Member) {
       connection.fill_buffer()
     }
   }
+}
+
+// Takes the SYNC lines that come next, as far as they've arrived.
+fn take_syncs(edit connection: Connection, member: Member) {
+  input = connection.buffered()
+  var rest = input, count = 0
+  while (rest.strip_prefix("SYNC\n") else rest.strip_prefix("SYNC\r\n")) is some(after) {
+    rest = after
+    count += 1
+  }
+
+  if count == 0 { return }
+  size = input.size - rest.size
+  connection.skip(size)
+  connection.mark_idle()
+  receipts.owe(count)
+  FeedOrder.count_input(member.id, size)
+  _ = tasks.yield_now()
 }
 
 // Returns true if `input` begins with a whole record, or with enough to refuse one.

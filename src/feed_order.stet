@@ -3,10 +3,11 @@
 // the server has read them. New feeds start one at a time, each once the others have caught up.
 import net
 import tasks
+import ./ring
 
-// A connection's sockets hold fewer records than this. So a feed that never runs out of input
-// counts as caught up once it has added this many.
-const max_backlog = 100_000
+// A connection's sockets hold fewer bytes than this. So a feed that never runs out of input counts
+// as caught up once this many have been read, in records or in SYNC lines.
+const max_backlog = 100_000 * ring.record_size
 
 pub const changed = tasks.Notify.new()
 
@@ -17,7 +18,7 @@ pub shared port FeedOrder = Feeds {
   forget_newcomer,
   leave,
   is_awaited,
-  count_record,
+  count_input,
   catch_up,
   is_clear,
 }
@@ -29,7 +30,7 @@ pub type Feeds {
   open: Set<Int> = Set(),
   // A newcomer has been accepted, but the listener has neither started it nor turned it away.
   is_admitting: Bool = false,
-  // The feeds that the newcomer is waiting for, and how many more records each may add first.
+  // The feeds that the newcomer is waiting for, and how many more bytes each may send first.
   awaited: Map<Int, Int> = Map(),
 }
 
@@ -77,10 +78,10 @@ pub fn Feeds.leave(edit self, id: Int) {
 
 pub fn Feeds.is_awaited(self, id: Int) -> Bool { @awaited.has(id) }
 
-pub fn Feeds.count_record(edit self, id: Int) {
+pub fn Feeds.count_input(edit self, id: Int, size: Int) {
   edit remaining = @awaited.get(id) else return
-  remaining -= 1
-  if remaining == 0 { @catch_up(id) }
+  remaining -= size
+  if remaining <= 0 { @catch_up(id) }
 }
 
 pub fn Feeds.catch_up(edit self, id: Int) {

@@ -6,10 +6,10 @@ test "a newcomer waits until each open feed has caught up, left or added all tha
   FeedOrder.announce()
   FeedOrder.catch_up(quiet.id)
   _ = take closing
-  for _ in 0..max_backlog {
+  for _ in 0..100_000 {
     expect not FeedOrder.is_clear()
-    FeedOrder.count_record(quiet.id)
-    FeedOrder.count_record(endless.id)
+    FeedOrder.count_input(quiet.id, 512)
+    FeedOrder.count_input(endless.id, 512)
   }
 
   expect FeedOrder.is_clear()

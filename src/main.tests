@@ -133,6 +133,46 @@ test "a bad label is refused without waiting for its record" {
   })
 }
 
+test "each SYNC gets OK once the records before it are in the buffer, and the feed can go on" {
+  with_server(() => {
+    expect send("feed", "SYNC\n") == "OK\n"
+    reply = write_bytes("feed", concat([labeled("IU ANMO 00 BHZ D", 1), "SYNC\r\nSYNC\nSY"]), 1s)
+    expect reply.bytes() == "OK\nOK\n" and not reply.is_closed()
+    expect subscribe("a", "STATION ANMO IU,DATA 0") == packets("000000:1")
+    expect send("feed", "NC\n") == "OK\n"
+    wait(5m)
+    feed_records("IU ANMO 00 BHZ D", [2])
+    expect receive("a") == packets("000001:2")
+  })
+}
+
+test "a SYNC is answered before a bad label that follows it is refused" {
+  with_server(() => {
+    label = each("sync", "SYNC 1", "IU".pad_end(99))
+    reply = write_bytes("feed", concat([labeled("IU ANMO 00 BHZ D", 1), "SYNC\n{label}\n"]), 1s)
+    expect reply.bytes() == "OK\nERROR bad label\n" and reply.is_closed()
+  })
+}
+
+test "a feed may leave its replies unread for a long time, and loses none" {
+  with_server(() => {
+    bytes = concat(["SYNC\n".repeat(50_000), labeled("IU ANMO 00 BHZ D", 1)])
+    first = write_bytes("feed", bytes, 0s).bytes()
+    expect first.size < 3 * 20_000
+    wait(5m)
+    expect subscribe("a", "STATION ANMO IU,DATA 0") == packets("000000:1")
+    expect first + receive("feed") == "OK\n".repeat(50_000).bytes
+  })
+}
+
+test "a record that begins like SYNC is a record" {
+  with_server(() => {
+    record = "SYNC\n".repeat(103)[..512]
+    expect send("feed", "IU ANMO 00 BHZ D\n") == "" and send("feed", record) == ""
+    expect subscribe("a", "STATION ANMO IU,DATA 0") == "SL000000{record}"
+  })
+}
+
 test "a label may have 64 bytes" {
   with_server(() => {
     feed_records("IU ANMO 00 BHZ D".pad_end(64), [1])

@@ -298,6 +298,30 @@ def a_feed_that_never_pauses_does_not_shut_out_a_new_one():
         flooder.join()
 
 
+def a_feed_that_does_not_read_its_replies_holds_up_nobody():
+    """It sends more SYNC lines than the sockets have room to answer, and never pauses."""
+    with server(), connect(FEED_PORT) as deaf, subscribe(["STATION A IU"]) as replies:
+        is_done, burst, bursts = threading.Event(), b"SYNC\n" * 1_000_000, []
+
+        def flood():
+            while not is_done.is_set():
+                deaf.sendall(burst)
+                bursts.append(1)
+
+        deaf.sendall(burst * 5 + records_of_a([0]))
+        flooder = threading.Thread(target=flood, daemon=True)
+        flooder.start()
+        with connect(FEED_PORT) as other:
+            other.sendall(records_of_a([1]) + b"SYNC\n")
+            assert other.recv(100) == b"OK\n"
+        expect_packets(replies, [0, 1])
+        is_done.set()
+        flooder.join()
+
+        deaf.shutdown(socket.SHUT_WR)
+        assert deaf.makefile("rb").read() == b"OK\n" * 1_000_000 * (5 + len(bursts))
+
+
 def a_client_takes_the_most_stations_with_the_most_selectors():
     stations = range(10_000)
     with server():
@@ -335,6 +359,7 @@ for check in [
     records_that_are_fed_one_connection_after_another_stay_in_order,
     a_new_feed_never_overtakes_what_was_written_before_it_connected,
     a_feed_that_never_pauses_does_not_shut_out_a_new_one,
+    a_feed_that_does_not_read_its_replies_holds_up_nobody,
     a_client_takes_the_most_stations_with_the_most_selectors,
 ]:
     began = time.monotonic()
