@@ -125,6 +125,24 @@ pub fn Ring.add(edit self, take record: Record) -> Bool {
   true
 }
 
+// Makes `number` the station's next, as it was in an earlier run. Returns false, and changes
+// nothing, if that wouldn't follow its buffered records, or if the station would be one too many.
+pub fn Ring.continue_at(edit self, station: Station, number: Size) -> Bool {
+  spec span = (old self).span(station)
+  claim result
+    == ((old @spans.size < max_stations or (old @spans).has(station))
+      and (span.next == number or span.oldest == span.next))
+  claim if result { @span(station).next == number } else { identical(self, old self) }
+  claim identical(self, Ring { ..old self, spans: @spans })
+  claim every other: Station { other == station or @span(other) == (old self).span(other) }
+
+  known = @spans.get(station)
+  if known is some(found) and found.oldest < found.next { return found.next == number }
+  if known is none and @spans.size >= max_stations { return false }
+  @spans[station] = Span { oldest: number, next: number }
+  true
+}
+
 fn Ring.drop_oldest(edit self) {
   entry = @entries.pop_front() else return
   @spans[entry.record.station].oldest += 1

@@ -29,6 +29,14 @@ test "a station's numbering carries on after all its records are overwritten" {
   expect ring_with(1, "A A B A").contents() == "A12"
 }
 
+test "a station can continue from an earlier run's number, but not against its buffered records" {
+  var ring = ring_with(3, "A")
+  expect ring.continue_at(station("B"), 50) and ring.continue_at(station("A"), 11)
+  expect not ring.continue_at(station("A"), 12)
+  expect ring.add(record("B", "BHZ", 1)) and ring.add(record("C", "BHZ", 2))
+  expect ring.contents() == "A10 B50 C10"
+}
+
 test "a station too many is refused, and the others carry on" {
   var ring = Ring(2, 0), next = record("A", "BHZ", 0)
   for i in 0..max_stations {
@@ -36,7 +44,7 @@ test "a station too many is refused, and the others carry on" {
     expect ring.add(next)
   }
 
-  expect not ring.add(record("EXTRA", "BHZ", 1))
+  expect not ring.add(record("EXTRA", "BHZ", 1)) and not ring.continue_at(station("EXTRA"), 0)
   expect ring.next_position() == max_stations
   expect ring.add(record("0", "BHZ", 2))
 }

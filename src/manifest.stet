@@ -1,0 +1,49 @@
+// What a data folder holds. Here a record's position counts all that the folder has ever taken
+// before it. The records are in segments, which are files of `segment_size` positions each.
+import bytes { Bytes }
+import ./ring { Capacity }
+
+pub type SegmentSize = Int where it >= 1
+
+pub data Manifest {
+  folder_id: u32,  // This goes into each checksum, so another folder's file doesn't pass for ours.
+  segment_size: SegmentSize,
+  capacity: Capacity,
+  // The buffer's records are those from `oldest` up to but not including `next`.
+  oldest: Size = 0,
+  next: Size = 0,
+}
+
+pub Manifest is Bytes
+
+pub fn Manifest.count(self) -> Int { @next - @oldest }
+
+pub fn Manifest.resize(edit self, capacity: Capacity) {
+  // It keeps the newest records that fit, and never brings one back.
+  claim @count() == min((old self).count(), capacity) and @oldest >= old @oldest
+  claim self == Manifest { ..old self, capacity, oldest: @oldest }
+
+  @capacity = capacity
+  @oldest = max(@oldest, @next - capacity)
+}
+
+pub fn Manifest.extend(edit self, count: Size) {
+  // A record is only given up to make room for a newer one.
+  claim @next == old @next + count and @count() == min((old self).count() + count, @capacity)
+  claim self == Manifest { ..old self, oldest: @oldest, next: @next }
+
+  @next += count
+  @resize(@capacity)
+}
+
+pub fn Manifest.segment_of(self, position: Size) -> Size { position / @segment_size }
+
+// Returns the segment of the oldest record. Those before it aren't needed.
+pub fn Manifest.first_segment(self) -> Size {
+  claim result * @segment_size <= @oldest < (result + 1) * @segment_size
+
+  @segment_of(@oldest)
+}
+
+// Returns how many more records the segment that's being filled has room for.
+pub fn Manifest.room(self) -> Size { @segment_size - @next % @segment_size }
