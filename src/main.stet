@@ -19,12 +19,12 @@ claim never uses Buffer.add except [Writer.add]
 
 // Relays seismic records to SeedLink version 3 clients.
 data Options is cli.Cli {
-  listen: net.Address,          // where clients connect
+  listen: net.Address,  // where clients connect
   network: NetworkCode = "XX",  // the network of a station that's named without one
-  feed_port: net.Port?,         // the port on 127.0.0.1 that takes records
-  generate: List<Station>,      // a station to make up records for, such as XX_DEMO
-  records: Capacity = 100_000,  // how many records the buffer holds
-  first_sequence: Sequence?,    // each station's first number, in decimal (default: random)
+  feed_port: net.Port?,  // the port on 127.0.0.1 that takes records
+  generate: List<Station>,  // a station to make up records for, such as XX_DEMO
+  records: Capacity = ring.default_capacity,  // how many records the buffer holds
+  first_sequence: Sequence?,  // each station's first number, in decimal (default: random)
 }
 
 // The exit code is 2 for a bad option, and 1 for any other failure.

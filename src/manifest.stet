@@ -45,5 +45,11 @@ pub fn Manifest.first_segment(self) -> Size {
   @segment_of(@oldest)
 }
 
+// Returns the segment after the newest record's.
+pub fn Manifest.segments_end(self) -> Size { @next.ceil_div(@segment_size) }
+
+// Returns true if the next record will begin a segment.
+pub fn Manifest.is_between_segments(self) -> Bool { @next % @segment_size == 0 }
+
 // Returns how many more records the segment that's being filled has room for.
 pub fn Manifest.room(self) -> Size { @segment_size - @next % @segment_size }

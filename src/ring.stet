@@ -7,6 +7,7 @@ import ./sequence { Sequence }
 
 pub const record_size = 512
 pub const max_stations = 10_000
+pub const default_capacity = 100_000
 
 // This is well under the count of sequence numbers, so no two buffered records of a station share
 // one.

@@ -22,7 +22,7 @@ pub fn encode(manifest: Manifest, edit header: Header, entries: [Entry]) -> List
   require entries.size <= manifest.room()
 
   var out = List<u8>()
-  if manifest.next % manifest.segment_size == 0 {
+  if manifest.is_between_segments() {
     frame.put(edit out, seed(manifest, manifest.next), bytes.encode(header))
   }
 

@@ -1,0 +1,189 @@
+// The data folder, which keeps the buffer through a restart. Records are added to a segment and
+// synced, and only count once a new manifest has replaced the old. So a crash leaves nothing
+// unfinished in what the manifest describes, and whatever is wrong there is damage.
+import bytes
+import io
+import ./frame
+import ./manifest { Manifest, SegmentSize }
+import ./ring { Capacity, Entry, Ring }
+import ./segment { Header }
+import ./sequence { Sequence }
+
+const manifest_name = "tremor.manifest"
+
+// A segment takes up to 2.6 MB, and the folder has at most two segments' worth beside the buffer.
+const usual_segment_size = 4096
+
+// A server that was just killed may not have let go of the folder yet.
+const lock_wait = 1s
+
+pub type Refusal = in_use(folder: Text) | damaged(file: Text) | missing(file: Text)
+
+pub Refusal is Shown {
+  fn text(self) -> LogLine {
+    match self {
+      :in_use(folder) => "{folder} is in use by another server"
+      :damaged(file) => "{file} is damaged"
+      :missing(file) => "{file} is missing"
+    }
+  }
+}
+
+pub type Folder {
+  path: Path,
+  lock: io.Lock,
+  pub readonly manifest: Manifest,
+  header: Header,           // what a segment would begin with now
+  last_segment_size: Size,  // in bytes
+}
+
+// `dropped` counts the records that didn't fit a smaller size.
+pub data Restored { ring: Ring, dropped: Int }
+
+data Contents {
+  restored: Restored,
+  manifest: Manifest,
+  segments: List<Size>,
+  last_segment_size: Size,
+}
+
+// Takes the folder for this server, and restores its buffer. `capacity` replaces its last size.
+pub fn open(
+  path: Path,
+  capacity: Capacity?,
+  first_number: Sequence,
+  segment_size: SegmentSize = usual_segment_size,
+) -> (Folder, Restored) {
+  // No file changes until all that's needed has been read.
+  claim before save_manifest(_, saved) {
+    last read_contents returned contents and saved == contents.manifest
+  }
+
+  claim before tidy { save_manifest returned _ }
+  claim if succeeds { save_manifest returned _ }
+  claim never uses files except [io.make_folders, io.lock, read_contents, save_manifest, tidy]
+
+  io.make_folders(path)
+  lock = io.lock("{path}/", lock_wait) catch io.Error { reason: :busy, .. } {
+    fail Refusal.in_use(path.display())
+  }
+
+  Contents { restored, manifest, segments, last_segment_size } =
+    read_contents(path, capacity, first_number, segment_size)
+
+  // Even with no change, since the last run may have been killed before its manifest was durable.
+  save_manifest(path, manifest)
+  tidy(path, manifest, segments, last_segment_size)
+
+  next_numbers = Map.of_pairs(restored.ring.spans.map((station, span) => (station, span.next)))
+  (Folder { path, lock, manifest, header: Header { next_numbers }, last_segment_size }, restored)
+}
+
+fn read_contents(
+  path: Path,
+  capacity: Capacity?,
+  first_number: Sequence,
+  segment_size: SegmentSize,
+) -> Contents {
+  claim never uses files except [files.read]
+
+  names = io.list_names(path)
+  segments = names.filter_map(name => parse_segment_name(name))
+  manifest_path: Path = "{path}/{manifest_name}"
+  var manifest = if names.has(manifest_name) or not segments.is_empty() {
+    parse_manifest(read_needed(manifest_path)) else fail Refusal.damaged(manifest_path.display())
+  } else {
+    Manifest {
+      folder_id: u32(Random.below(1 << 32)),
+      segment_size,
+      capacity: ring.default_capacity,
+    }
+  }
+
+  // An unfinished write reaches no further than the segment that was being filled.
+  if segments.any(index => index > manifest.segment_of(manifest.next)) {
+    fail Refusal.damaged(manifest_path.display())
+  }
+
+  count = manifest.count()
+  manifest.resize(capacity else manifest.capacity)
+  var buffered = Ring(manifest.capacity, first_number), last_segment_size: Size = 0
+  for index in manifest.first_segment()..manifest.segments_end() {
+    file = segment_path(path, index)
+    last_segment_size = segment.restore(manifest, index, read_needed(file), edit buffered)
+      else fail Refusal.damaged(file.display())
+  }
+
+  restored = Restored { ring: buffered, dropped: count - manifest.count() }
+  Contents { restored, manifest, segments, last_segment_size }
+}
+
+fn read_needed(file: Path) -> List<u8> {
+  io.read(file) catch io.Error { reason: :missing, .. } { fail Refusal.missing(file.display()) }
+}
+
+// Removes the segments that aren't needed, and what an unfinished write has left. After a failed
+// sync, writing over that might not reach the disk.
+fn tidy(path: Path, manifest: Manifest, segments: [Size], last_segment_size: Size) {
+  for index in segments {
+    if index < manifest.first_segment() or index >= manifest.segments_end() {
+      remove_segment(path, index)
+    } else if index == manifest.segment_of(manifest.next) {
+      io.open_to_write(segment_path(path, index), create: false).resize(last_segment_size)
+    }
+  }
+}
+
+// Adds records, and returns once they'd survive a power cut. Don't call it again after a failure.
+pub fn Folder.append(edit self, entries: [Entry]) {
+  require entries.size <= @manifest.room()
+
+  // The manifest never counts a record that isn't on the disk, nor one whose segment is gone.
+  claim before io.File.sync(_) { io.File.write_at_yielding returned _ }
+  claim before save_manifest(_, _) { io.File.sync returned _ }
+  claim before remove_segment(_, index) {
+    last save_manifest(_, saved) returned _ and index < saved.first_segment()
+  }
+
+  claim if succeeds {
+    last save_manifest(_, saved) returned _ and saved.next == old @manifest.next + entries.size
+  }
+
+  is_new = @manifest.is_between_segments()
+  at = if is_new { 0 } else { @last_segment_size }
+  added = segment.encode(@manifest, edit @header, entries)
+  file = io.open_to_write(segment_path(@path, @manifest.segment_of(@manifest.next)), create: is_new)
+  file.write_at_yielding(at, added)
+  file.sync()
+  @last_segment_size = at + added.size
+
+  first_segment = @manifest.first_segment()
+  @manifest.extend(entries.size)
+  save_manifest(@path, @manifest)
+  for index in first_segment..@manifest.first_segment() { remove_segment(@path, index) }
+}
+
+fn save_manifest(path: Path, manifest: Manifest) {
+  claim if succeeds { io.save(durable: true) returned _ }
+
+  var out = List<u8>()
+  frame.put(edit out, 0, bytes.encode(manifest))
+  io.save("{path}/{manifest_name}", out)
+}
+
+fn parse_manifest(input: [u8]) -> Manifest? {
+  var at: Size = 0
+  bytes.try_decode<Manifest>(try frame.next(input, edit at, 0))
+}
+
+// If a power cut brings it back, the next start removes it.
+fn remove_segment(path: Path, index: Size) { io.remove(segment_path(path, index), durable: false) }
+
+fn segment_path(path: Path, index: Size) -> Path { "{path}/{segment_name(index)}" }
+
+fn segment_name(index: Size) -> Text { "tremor.{index.zero_pad(10)}.segment" }
+
+fn parse_segment_name(name: Str) -> Size? {
+  index = try Size.of(try name.trim_prefix("tremor.").trim_suffix(".segment").to_int())
+  if segment_name(index) == name { index } else { none }
+}

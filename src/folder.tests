@@ -1,0 +1,142 @@
+import system { FakeDisk }
+import ./samples { record, station }
+
+with Fs, Disk, FileInfo, FileControl = FakeDisk.new()
+
+// The records go to stations A and B in turn, and each has its position for an id.
+fn entry(position: Int) -> Entry {
+  Entry { number: position / 2, record: record(["A", "B"][position % 2], "BHZ", position) }
+}
+
+fn entries(from: Int, to: Int) -> List<Entry> { List.filled_by(to - from, i => entry(from + i)) }
+
+fn open_small(capacity: Capacity?) -> (Folder, Restored) { open("d", capacity, 0, segment_size: 3) }
+
+// Adds records until the folder has had `count`, and notes how many it has said are saved.
+fn Folder.fill(edit self, count: Int, edit saved: Int) {
+  while @manifest.next < count {
+    next = @manifest.next
+    @append(entries(next, min(next + min(@manifest.room(), 2), count)))
+    saved = @manifest.next
+  }
+}
+
+fn run(capacity: Capacity?, count: Int) {
+  var folder = open_small(capacity).0, saved = 0
+  folder.fill(count, edit saved)
+}
+
+fn reopen(capacity: Capacity?) -> Restored { open_small(capacity).1 }
+
+fn buffered(capacity: Capacity? = none) -> List<Entry> {
+  reopen(capacity).ring.entries.map(found => found)
+}
+
+type Few = Int where 0 <= it <= 8
+
+test "over any runs, it has the newest records that have fitted each size" (
+  runs: List<(Few, Few)>,
+) {
+  var model = List<Entry>(), size = 100_000, next = 0
+  for (new_size, count) in runs {
+    if new_size > 0 { size = new_size }
+    kept = copy model.last_items(size)
+    restored = reopen(Capacity.of(new_size))
+    expect restored.ring.entries.map(found => found) == kept and restored.ring.capacity == size
+    expect restored.dropped == model.size - kept.size
+    expect restored.ring.span(station("A")).next == (next + 1) / 2
+    expect restored.ring.span(station("B")).next == next / 2
+
+    run(none, next + count)
+    model = copy (kept + entries(next, next + count)).last_items(size)
+    next += count
+    expect io.list_names("d").size <= 1 + (model.size + 4) / 3
+  }
+
+  expect buffered() == model
+}
+
+test "a power cut at any point loses no saved record, even during a start" {
+  run(5, 4)
+  var saved = 4
+  Disk.garbles_torn_writes = true
+  Disk.power_loss_after = each(0..50)
+  {
+    var folder = open_small(4).0
+    folder.fill(10, edit saved)
+  } catch _ {}
+
+  Disk.restart(each(0..6))
+
+  found = buffered(4)
+  next = open_small(none).0.manifest.next
+  expect next >= saved and found == entries(next - 4, next)
+  run(none, 13)
+  expect buffered() == entries(9, 13)
+}
+
+test "what's saved after a failed write or sync survives a power cut" {
+  run(20, 4)
+  Fs.failing_changes = [each(0..40)]
+  run(none, 10) catch _ {}
+  Fs.failing_changes = []
+  Disk.lose_added_bytes()
+  run(none, 12)
+  Disk.restart(each(0..3))
+  expect buffered() == entries(0, 12)
+}
+
+test "what a start has restored survives a power cut" {
+  run(20, 4)
+  Fs.failing_changes = [each(0..20)]
+  run(none, 6) catch _ {}
+  Fs.failing_changes = []
+  found = buffered()
+  Disk.restart(each(0..3))
+  expect buffered() == found
+}
+
+test "a file that's changed, cut or missing is named, and nothing is changed" {
+  run(7, 10)
+  name = "d/" + each(manifest_name, segment_name(1), segment_name(2), segment_name(3))
+  size = Fs.files[name].size
+  harm = each("change", "cut", "empty", "remove")
+  match harm {
+    "change" => Fs.files[name][size - 9] ^= 1
+    "cut" => Fs.files[name].truncate(size - 1)
+    "empty" => Fs.files[name].clear()
+    else => _ = Fs.files.swap_remove(name)
+  }
+
+  before = copy Fs.files
+  expected: Refusal = if harm == "remove" { :missing(name) } else { :damaged(name) }
+  _ = open_small(each(none, 6, 50)) catch Refusal(refusal) {
+    expect refusal == expected and Fs.files == before
+    return
+  }
+
+  panic("it opened")
+}
+
+test "a manifest that's from before the last two segments is refused" {
+  run(20, 2)
+  early = copy Fs.files["d/tremor.manifest"]
+  run(none, 4)
+  Fs.files["d/tremor.manifest"] = early
+  expect open_small(none) fails Refusal.damaged("d/tremor.manifest")
+}
+
+test "other files are left alone" {
+  others = [
+    "notes", "7", "tremor.7.segment", "tremor.0000000000.segment.old", "tremor.-000000001.segment",
+  ]
+  for name in others { Fs.files["d/{name}"] = [1] }
+  run(2, 10)
+  expect buffered(1) == entries(9, 10)
+  for name in others { expect Fs.files["d/{name}"] == [1] }
+}
+
+test "a folder that's open can't be opened again" {
+  _first = open_small(5)
+  expect open_small(1) fails Refusal.in_use("d")
+}
