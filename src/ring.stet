@@ -117,7 +117,7 @@ pub fn Ring.add(edit self, take record: Record) -> Bool {
   }
 
   if @spans.size >= max_stations and not @spans.has(record.station) { return false }
-  if @entries.size == @capacity { @drop_oldest() }
+  if @entries.size == @capacity { _ = @take_oldest() }
   span = @span(record.station)
   next = Size.of(span.next + 1) else panic("no station is fed 2^56 records")
   @spans[record.station] = Span { ..span, next }
@@ -144,12 +144,22 @@ pub fn Ring.continue_at(edit self, station: Station, number: Size) -> Bool {
   true
 }
 
-fn Ring.drop_oldest(edit self) {
-  entry = @entries.pop_front() else return
+pub fn Ring.take_oldest(edit self) -> Entry? {
+  entry = try @entries.pop_front()
   @spans[entry.record.station].oldest += 1
   edit positions = @index.get(entry.record.station) else panic("each buffered record is indexed")
   positions.drop_oldest()
   @oldest_position += 1
+  entry
+}
+
+// Returns an empty ring of the largest size, with the same stations, whose numbers go on from here.
+pub fn Ring.sequel(self) -> Ring {
+  claim result.entries.is_empty()
+  claim every station: Station { result.span(station).oldest == @span(station).next }
+
+  spans = Map.of_pairs(@spans.map((station, span) => (station, Span { ..span, oldest: span.next })))
+  Ring { capacity: max_capacity, first_number: @first_number, spans }
 }
 
 // A client whose last record is still buffered asks for the sequence number after that record's. It
