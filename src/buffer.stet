@@ -1,24 +1,52 @@
 // The one ring that the feed and all clients share. No other task runs during one of these calls.
 import tasks
+import ./backlog { Backlog }
 import ./label { Station }
 import ./reader { Batch, Reader }
-import ./ring { Record, Ring, Span }
+import ./ring { Entry, Record, Ring, Span }
 
 // How many records a client looks at before the other tasks get a turn.
 pub const batch_size = 256
 
 pub const record_added = tasks.Notify.new()
 
-pub shared port Buffer = SharedRing { add, span, stations, read, next_position, has_more }
+// These are for the backlog.
+pub const record_taken = tasks.Notify.new()
+pub const record_saved = tasks.Notify.new()
+
+pub shared port Buffer = SharedRing {
+  add,
+  span,
+  stations,
+  read,
+  capacity,
+  next_position,
+  has_more,
+  taken_position,
+  has_unsaved,
+  unsaved,
+  mark_saved,
+  has_saved,
+  release,
+}
 
 // Waits until the buffer has had every record before `position`. Returns false if it's canceled.
 pub fn wait_for(position: Int) -> Bool {
   record_added.wait_until(forever, () => Buffer.next_position() >= position)
 }
 
-pub data SharedRing { ring: Ring }
+// With a data folder, records go through the backlog, which clients never see.
+pub data SharedRing { ring: Ring, backlog: Backlog? = none }
 
 pub fn SharedRing.add(edit self, take record: Record) -> Bool {
+  claim if old @backlog is not none { identical(@ring, old @ring) }
+
+  if edit @backlog is some(backlog) {
+    is_taken = backlog.add(record)
+    record_taken.wake_all()
+    return is_taken
+  }
+
   is_added = @ring.add(record)
   if is_added { record_added.wake_all() }
   is_added
@@ -39,6 +67,8 @@ pub fn SharedRing.read(self, edit reader: Reader) -> Batch {
   batch
 }
 
+pub fn SharedRing.capacity(self) -> Int { @ring.capacity }
+
 pub fn SharedRing.next_position(self) -> Int { @ring.next_position() }
 
 pub fn SharedRing.has_more(self, position: Int) -> Bool { position < @ring.next_position() }
@@ -46,4 +76,26 @@ pub fn SharedRing.has_more(self, position: Int) -> Bool { position < @ring.next_
 // Returns every station that has been fed, in the order of their first records.
 pub fn SharedRing.stations(self) -> List<(Station, Span)> {
   @ring.spans.map((station, span) => (station, span))
+}
+
+// Returns what the next position will be once the backlog is in the buffer.
+pub fn SharedRing.taken_position(self) -> Int { @ring.next_position() + (@backlog?.size() else 0) }
+
+pub fn SharedRing.has_unsaved(self) -> Bool { @backlog is some(backlog) and backlog.has_unsaved() }
+
+pub fn SharedRing.unsaved(self, limit: Size) -> List<Entry> { @backlog?.unsaved(limit) else [] }
+
+pub fn SharedRing.mark_saved(edit self, count: Size) {
+  if edit @backlog is some(backlog) { backlog.mark_saved(count) }
+  record_saved.wake_all()
+}
+
+pub fn SharedRing.has_saved(self) -> Bool { @backlog is some(backlog) and backlog.saved > 0 }
+
+// Moves the oldest saved record into the buffer. Returns false if there's none.
+pub fn SharedRing.release(edit self) -> Bool {
+  edit backlog = @backlog else return false
+  is_released = backlog.release(edit @ring)
+  if is_released { record_added.wake_all() }
+  is_released
 }

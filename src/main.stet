@@ -4,18 +4,25 @@ import net
 import serving
 import tasks
 import server/listener
+import ./backlog { Backlog }
 import ./buffer { Buffer, SharedRing }
 import ./feed
 import ./feed_order { FeedOrder, Feeds }
+import ./folder
 import ./generator
 import ./label { NetworkCode, Station }
 import ./ring { Capacity, Ring }
+import ./saver
 import ./sequence { Sequence }
 import ./session
 import ./writer { Writer }
 
 // Whatever adds records pauses for the clients as it goes.
 claim never uses Buffer.add except [Writer.add]
+claim never uses Buffer.release except [writer.release_records]
+
+// Only the saver says what's saved.
+claim never uses Buffer.mark_saved except [saver.save_records]
 
 // Relays seismic records to SeedLink version 3 clients.
 data Options is cli.Cli {
@@ -23,7 +30,8 @@ data Options is cli.Cli {
   network: NetworkCode = "XX",  // the network of a station that's named without one
   feed_port: net.Port?,  // the port on 127.0.0.1 that takes records
   generate: List<Station>,  // a station to make up records for, such as XX_DEMO
-  records: Capacity = ring.default_capacity,  // how many records the buffer holds
+  data: cli.File?,  // a folder that keeps the buffer through a restart
+  records: Capacity?,  // how many records the buffer holds (default: as before, or 100,000)
   first_sequence: Sequence?,  // each station's first number, in decimal (default: random)
 }
 
@@ -34,7 +42,30 @@ fn main() {
   // If every run began at zero, a number that a client kept from the last run would soon name an
   // unrelated record of this one, and resuming from it would skip those before it.
   first_sequence = options.first_sequence else Random.below(sequence.modulus)
-  with Buffer = SharedRing { ring: Ring(options.records, first_sequence) }, FeedOrder = Feeds() {
+  if options.data is some(data) {
+    return serve_from_folder(options, data.path(), first_sequence)
+  }
+
+  empty = Ring(options.records else ring.default_capacity, first_sequence)
+  with Buffer = SharedRing { ring: empty } { serve(options) }
+}
+
+fn serve_from_folder(options: Options, path: Path, first_sequence: Sequence) {
+  var (data, restored) = folder.open(path, options.records, first_sequence)
+  if restored.dropped > 0 {
+    Log.line("dropped {restored.dropped} records for the smaller size")
+  }
+
+  Log.line("restored records={restored.ring.entries.size} stations={restored.ring.spans.size}")
+
+  backlog = Backlog(restored.ring)
+  with Buffer = SharedRing { ring: take restored.ring, backlog } {
+    saver.run(edit data, () => serve(options))
+  }
+}
+
+fn serve(options: Options) {
+  with FeedOrder = Feeds() {
     _ = tasks.all(
       () => serve_clients(options),
       () => if options.feed_port is some(port) { serve_feed(port) },

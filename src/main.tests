@@ -600,6 +600,95 @@ test "clients that resume while two feeds race all see the same records in the s
   })
 }
 
+// Starts the server again, by SIGTERM if it's still running, and returns a checkpoint before that.
+fn restart(options: Str) -> scenarios.Checkpoint {
+  since = checkpoint()
+  scenarios.start(
+    "--listen 127.0.0.1:8090 --feed-port 9000 {options}".words().map(word => copy word)
+  )
+  hang_up("feed")
+  hang_up("a")
+  since
+}
+
+// Closes the named connection, whether or not it's open.
+fn hang_up(name: Str) {
+  _ = write_bytes(name, [], 0s)
+  close(name)
+}
+
+fn sync_feed() { expect send("feed", "SYNC\n") == "OK\n" }
+
+fn expect_fetch(code: Str, from: Str, expected: Str) {
+  hang_up("a")
+  expect subscribe("a", "STATION {code} IU,FETCH {from}") == concat([packets(expected), "END"])
+  close("a")
+}
+
+// Returns each station that INFO lists, as in "ANMO:000001-000005".
+fn listed_stations() -> Text {
+  elements = info_text(ask_info("STATIONS")).split_text("<station ").list()[1..]
+  elements
+    .map(element => {
+      values = element.split('"').list()
+      "{values[1]}:{values[7]}-{values[9]}"
+    })
+    .join(" ")
+}
+
+test "the ticket's cases 1 to 4: records, numbers and the size last from run to run" {
+  with_server("--data D --records 5 --first-sequence 16777214", () => {
+    feed_records("IU KONO 00 BHZ D", [11])
+    feed_records("IU ANMO 00 BHZ D", [1, 2, 3, 4])
+    var since = restart("--data D --first-sequence 7")
+    expect since.was_logged("restored records=5 stations=2")
+    expect_fetch("ANMO", "FFFFFF", "FFFFFF:2 000000:3 000001:4")
+    expect gaps_logged(since) == [] and since.exit_codes() == [0]
+
+    feed_records("IU ANMO 00 BHZ D", [5])
+    feed_records("GE WLF 00 BHZ D", [23])
+    since = restart("--data D")
+    expect since.was_logged("restored records=5 stations=3") and not since.was_logged("dropped")
+    expect listed_stations() == "KONO:FFFFFF-FFFFFF ANMO:FFFFFF-000003 WLF:000007-000008"
+    expect send("a", "CAT\r") == "IU KONO \r\nIU ANMO \r\nGE WLF  \r\nEND"
+    expect_fetch("KONO", "FFFFFE", "")
+    expect gaps_logged(since).size == 1
+
+    since = restart("--data D --records 2")
+    expect since.was_logged("restored records=2 stations=3")
+      and since.was_logged("dropped 3 records")
+    since = restart("--data D --records 100")
+    expect since.was_logged("restored records=2 stations=3")
+    expect_fetch("ANMO", "FFFFFF", "000002:5")
+    expect gaps_logged(since).size == 1
+
+    feed_records("IU KONO 00 BHZ D", [13])
+    sync_feed()
+    scenarios.kill()
+    since = restart("--data D")
+    expect_fetch("KONO", "FFFFFF", "FFFFFF:13")
+    expect gaps_logged(since) == []
+  })
+}
+
+test "generated records come back too" {
+  with_server("--data D --first-sequence 0 --generate XX_A", () => {
+    wait(5s)
+    before = subscribe("a", "STATION A,FETCH 0").strip_suffix("END") else panic("no END")
+    _ = restart("--data D")
+    expect before.size >= 12 * 520 and subscribe("a", "STATION A,FETCH 0").starts_with(before)
+  })
+}
+
+test "without --data, nothing is written" {
+  with_server(() => {
+    feed_records("IU ANMO 00 BHZ D", [1])
+    sync_feed()
+    send_sigterm()
+    expect scenarios.count_writes_containing("ANMO") == 0
+  })
+}
+
 // A plain model of a handshake, from NOTES.md. It counts each station's records from zero.
 type Site = anmo | cola
 type Channel = bhz | bhn

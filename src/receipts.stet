@@ -19,7 +19,7 @@ pub type Owed { unpaid: Due = Due { count: 0, position: 0 }, changed: tasks.Noti
 pub fn Owed.new() -> Owed { Owed { changed: tasks.Notify.new() } }
 
 // Owes `count` more replies, for all the records that have been taken so far.
-pub fn owe(count: Int) { Receipts.add(count, Buffer.next_position()) }
+pub fn owe(count: Int) { Receipts.add(count, Buffer.taken_position()) }
 
 // Sends each reply once its records are in the buffer, until it's canceled.
 pub fn send(socket: net.Conn) {
