@@ -58,9 +58,20 @@ pub fn serve(edit connection: Connection) {
 fn take_input(edit connection: Connection) -> Ending {
   member = FeedOrder.join()
   ending = Ending.refused(take_records(edit connection, member)) catch e { :failed(e) }
+  wait_for_buffer(member)
   _ = take member
   receipts.finish()
   ending
+}
+
+// A program may take the end of its connection to mean that its records are in the buffer. But if
+// another feed connects, this one gives up its place, or a slow disk would let them use up all 100.
+fn wait_for_buffer(member: Member) {
+  position = Buffer.taken_position()
+  _ = tasks.cancel_when(
+    () => buffer.wait_for(position),
+    () => _ = feed_order.changed.wait_until(forever, () => FeedOrder.is_awaited(member.id)),
+  )
 }
 
 // Takes records until it has to refuse one, and returns why.

@@ -689,6 +689,73 @@ test "without --data, nothing is written" {
   })
 }
 
+test "on a slow disk, nobody hears of a record until it's saved" {
+  with_server("--data D --first-sequence 0", () => {
+    expect subscribe("b", "STATION ANMO IU") == []
+    scenarios.set_disk_fault(:slow(10s))
+    feed_records("IU ANMO 00 BHZ D", [1])
+    expect send("feed", "SYNC\n") == "" and receive("b") == []
+    expect listed_stations() == "" and send("a", "CAT\r") == "END"
+    wait(45s)
+    expect receive("feed") == "OK\n" and receive("b") == packets("000000:1")
+    expect listed_stations() == "ANMO:000000-000001"
+  })
+}
+
+test "a slow disk slows a burst, which doesn't overtake a prompt client" {
+  with_server("--data D --first-sequence 0 --records 256", () => {
+    since = checkpoint()
+    expect subscribe("a", "STATION ANMO IU") == []
+    scenarios.set_disk_fault(:slow(1s))
+    ids = List.filled_by(700, i => i)
+    (_, reply) = tasks.all(
+      () => write_bytes("feed", ids.flat_map(id => labeled("IU ANMO 00 BHZ D", id)), 1m),
+      () => write_bytes_until("a", [], 1m, sofar => sofar.bytes().size >= 700 * 520),
+    )
+    expect ids_in(reply.bytes()) == ids and gaps_logged(since) == []
+  })
+}
+
+test "on a slow disk, a feed isn't closed before its records are in the buffer" {
+  with_server("--data D --first-sequence 0", () => {
+    scenarios.set_disk_fault(:slow(1s))
+    (ending, expected) = each(("", ""), ("SYNC\n", "OK\n"))
+    bytes = concat([labeled("IU ANMO 00 BHZ D", 1), ending, "bad\n"])
+    reply = write_bytes_until("feed", bytes, 1m, sofar => sofar.is_closed())
+    expect reply.bytes() == "{expected}ERROR bad label\n"
+    expect listed_stations() == "ANMO:000000-000001"
+  })
+}
+
+test "on a slow disk, feeds that have ended don't use up the places" {
+  with_server("--data D --first-sequence 0", () => {
+    scenarios.set_disk_fault(:slow(20s))
+    ids = List.filled_by(120, i => i)
+    for id in ids {
+      _ = write_bytes("feed", labeled("IU ANMO 00 BHZ D", id), 10ms)
+      close("feed")
+    }
+
+    wait(3m)
+    expect ids_in(subscribe("a", "STATION ANMO IU,DATA 0")) == ids
+  })
+}
+
+test "a shutdown waits for a slow disk to take every record" {
+  with_server("--data D --first-sequence 0", () => {
+    scenarios.set_disk_fault(:slow(3s))
+    feed_records("IU ANMO 00 BHZ D", [1])
+    feed_records("IU ANMO 00 BHZ D", [2])
+    since = checkpoint()
+    send_sigterm()
+    expect since.exit_codes() == [0]
+    scenarios.set_disk_fault(:ok)
+    scenarios.power_loss()
+    _ = restart("--data D")
+    expect_fetch("ANMO", "0", "000000:1 000001:2")
+  })
+}
+
 // A plain model of a handshake, from NOTES.md. It counts each station's records from zero.
 type Site = anmo | cola
 type Channel = bhz | bhn
