@@ -600,12 +600,14 @@ test "clients that resume while two feeds race all see the same records in the s
   })
 }
 
+fn arguments_with(options: Str) -> List<Text> {
+  "--listen 127.0.0.1:8090 --feed-port 9000 {options}".words().map(word => copy word)
+}
+
 // Starts the server again, by SIGTERM if it's still running, and returns a checkpoint before that.
 fn restart(options: Str) -> scenarios.Checkpoint {
   since = checkpoint()
-  scenarios.start(
-    "--listen 127.0.0.1:8090 --feed-port 9000 {options}".words().map(word => copy word)
-  )
+  scenarios.start(arguments_with(options))
   hang_up("feed")
   hang_up("a")
   since
@@ -753,6 +755,88 @@ test "a shutdown waits for a slow disk to take every record" {
     scenarios.power_loss()
     _ = restart("--data D")
     expect_fetch("ANMO", "0", "000000:1 000001:2")
+  })
+}
+
+test "a write that fails ends the server, which comes back as after a kill" {
+  with_server("--data D --first-sequence 0", () => {
+    feed_records("IU ANMO 00 BHZ D", [1])
+    expect subscribe("a", "STATION ANMO IU") == []
+    since = checkpoint()
+    scenarios.set_disk_fault(each(:full, :error))
+    reply = write_bytes("feed", concat([labeled("IU ANMO 00 BHZ D", 2), "SYNC\n"]), 1s)
+    expect reply.bytes() == [] and receive("a") == []
+    expect since.exit_codes() == [1] and since.was_logged("can't save records: \"D/tremor.")
+
+    scenarios.set_disk_fault(:ok)
+    _ = restart("--data D")
+    feed_records("IU ANMO 00 BHZ D", [3])
+    scenarios.power_loss()
+    _ = restart("--data D")
+    expect_fetch("ANMO", "0", "000000:1 000001:3")
+  })
+}
+
+test "a start on a damaged folder names the file, and exits with 1" {
+  with_server("--data D", () => {
+    feed_records("IU ANMO 00 BHZ D", [1, 2, 3])
+    send_sigterm()
+    name = "D/tremor.0000000000.segment"
+    var stored = scenarios.read_file_bytes(name) else panic("no segment")
+    stored[stored.find_bytes(payload(3)) else panic("not stored")] ^= 1
+    scenarios.write_file(name, stored)
+
+    run = scenarios.run_command("--listen 127.0.0.1:8090 --data D")
+    expect run.exit_code == 1 and run.stderr.contains("\"{name}\" is damaged")
+    expect run.stdout == "" and scenarios.read_file_bytes(name) == stored
+  })
+}
+
+// Feeds `ids` to ANMO with a SYNC after them, and returns true if that's answered.
+fn feed_and_sync(feed_name: Str, ids: [Int]) -> Bool {
+  bytes = concat([ids.flat_map(id => labeled("IU ANMO 00 BHZ D", id)), "SYNC\n"])
+  write_bytes(feed_name, bytes, 1s).bytes() == "OK\n"
+}
+
+test "whatever fails, what a feed or a client was told still holds" {
+  with_server("--data D --first-sequence 16777215 --records 20", () => {
+    connect_to("feed-2", 9000)
+    since = checkpoint()
+    ask("a", "STATION ANMO IU,DATA FFFFFF")
+    (is_first_saved, is_second_saved, sent) = simulate(
+      () => tasks.all(
+        () => feed_and_sync("feed", [1, 2]) and feed_and_sync("feed", [3]),
+        () => feed_and_sync("feed-2", [11, 12]),
+        () => write_bytes_until("a", "END\r", 3s, reply => reply.bytes().size >= 5 * 520).bytes(),
+      )
+    )
+
+    scenarios.power_loss()
+    _ = restart("--data D --first-sequence 16777215")
+    expect feed_and_sync("feed", [20])
+
+    // The client resumes, and over both connections has had the whole buffer once.
+    count = sent.size / 520
+    resumed = subscribe("a", "STATION ANMO IU,DATA {(0xFFFFFF + count).floor_mod(1 << 24).hex(6)}")
+    everything = subscribe("b", "STATION ANMO IU,DATA FFFFFF")
+    expect sent[..520 * count] + resumed == everything and gaps_logged(since) == []
+
+    ids = ids_in(everything)
+    (first, second) = (ids.filter(id => id < 10), ids.filter(id => 10 < id < 20))
+    expect ids.last() == 20
+    expect first == [1, 2, 3].first_items(first.size)
+      and second == [11, 12].first_items(second.size)
+    expect (first.size == 3 or not is_first_saved) and (second.size == 2 or not is_second_saved)
+  })
+}
+
+test "whatever fails during a start, the records that fit the new size are kept" {
+  with_server("--data D --first-sequence 0", () => {
+    expect feed_and_sync("feed", [1, 2, 3])
+    simulate(() => scenarios.start(arguments_with("--data D --records 2")))
+    scenarios.power_loss()
+    _ = restart("--data D --records 5")
+    expect_fetch("ANMO", "0", "000001:2 000002:3")
   })
 }
 
