@@ -344,7 +344,14 @@ def a_client_takes_the_most_stations_with_the_most_selectors():
             assert len(replies.readlines()) == len(stations) + 1
 
 
-for check in [
+def run(checks):
+    for check in checks:
+        began = time.monotonic()
+        check()
+        print(f"{time.monotonic() - began:.1f} s: {check.__name__}", flush=True)
+
+
+CHECKS = [
     a_client_keeps_dropping_during_a_flood,
     an_overwritten_buffer_is_sent_whole_to_a_client_that_has_closed_its_side,
     a_client_that_has_closed_its_side_gets_a_last_record_that_is_alone_in_its_batch,
@@ -361,7 +368,7 @@ for check in [
     a_feed_that_never_pauses_does_not_shut_out_a_new_one,
     a_feed_that_does_not_read_its_replies_holds_up_nobody,
     a_client_takes_the_most_stations_with_the_most_selectors,
-]:
-    began = time.monotonic()
-    check()
-    print(f"{time.monotonic() - began:.1f} s: {check.__name__}", flush=True)
+]
+
+if __name__ == "__main__":
+    run(CHECKS)

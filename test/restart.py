@@ -1,0 +1,226 @@
+#!/usr/bin/env python3
+"""Tries the built server's data folder on a real disk, with real signals, and at a large size."""
+import contextlib
+import os
+import pathlib
+import random
+import resource
+import signal
+import subprocess
+import tempfile
+import threading
+import time
+
+from load import (
+    FEED_PORT, FIRST, PORT, connect, expect_packets, feed, payload, records_of_a, run, sequence,
+    subscribe)
+
+LARGE = int(os.environ.get("RECORDS", 1_000_000))  # Set this to try a larger buffer by hand.
+
+
+@contextlib.contextmanager
+def new_folder():
+    with tempfile.TemporaryDirectory(dir=".") as parent:
+        yield pathlib.Path(parent, "not", "made")
+
+
+def command(folder, options="", port=PORT):
+    common = f"--listen 127.0.0.1:{port} --feed-port {port + 1} --first-sequence {FIRST}"
+    return [os.environ["PROGRAM"], "--data", folder, *common.split(), *options.split()]
+
+
+@contextlib.contextmanager
+def server(folder, options="", stop=signal.SIGTERM, gaps=0, port=PORT, **settings):
+    """The process's `log` has its lines so far, and all of them once it has been stopped."""
+    with tempfile.TemporaryFile("w+") as log:
+        process = subprocess.Popen(
+            command(folder, options, port), stdout=subprocess.PIPE, stderr=log, **settings)
+        try:
+            assert process.stdout.readline() and process.stdout.readline(), "it didn't start"
+            process.log = os.pread(log.fileno(), 1 << 20, 0).decode()
+            yield process
+            if stop:
+                process.send_signal(stop)
+                assert process.wait(30) == (-stop if stop == signal.SIGKILL else 0)
+        finally:
+            process.kill()
+            process.wait()
+        process.log = os.pread(log.fileno(), 1 << 20, 0).decode()
+        assert process.log.count("gap in") == gaps, process.log
+
+
+def refusal(folder, options="", port=PORT):
+    result = subprocess.run(command(folder, options, port), capture_output=True, text=True, timeout=30)
+    assert result.returncode == 1 and result.stdout == "", result
+    return result.stderr
+
+
+def feed_and_sync(numbers):
+    with connect(FEED_PORT) as connection:
+        for at in range(0, len(numbers), 10_000):
+            connection.sendall(records_of_a(numbers[at:at + 10_000]))
+        connection.sendall(b"SYNC\n")
+        assert connection.recv(100) == b"OK\n"
+
+
+def expect_fetch(start, numbers):
+    with subscribe(["STATION A IU", f"FETCH {sequence(start)}"]) as replies:
+        expect_packets(replies, numbers)
+        assert replies.read() == b"END"
+
+
+def a_client_resumes_after_a_kill_at_any_moment():
+    """The ticket's case 5."""
+    def flood(data):
+        with contextlib.suppress(ConnectionError), connect(FEED_PORT) as connection:
+            connection.sendall(data)
+
+    data, z = records_of_a(range(50_000)), 1 << 40
+    for seed in range(8):
+        with new_folder() as folder:
+            with server(folder, stop=None) as process, subscribe(["STATION A IU"]) as replies:
+                feeder = threading.Thread(target=flood, args=[data])
+                feeder.start()
+                received = replies.read(520 * random.Random(seed).randrange(1, 4 ** seed + 2))
+                process.kill()
+                with contextlib.suppress(ConnectionError):
+                    while more := replies.read1():
+                        received += more
+                feeder.join()
+
+            count = len(received) // 520
+            with server(folder):
+                feed_and_sync([z])
+                with subscribe(["STATION A IU", f"FETCH {sequence(count)}"]) as replies:
+                    received = received[:520 * count] + replies.read()
+
+            ids = [*range(len(received) // 520 - 1), z]
+            packets = [b"SL" + sequence(n).encode() + payload(id) for n, id in enumerate(ids)]
+            assert received == b"".join(packets) + b"END"
+
+
+def a_second_server_is_refused_until_the_first_is_killed():
+    """The ticket's case 6."""
+    with new_folder() as folder:
+        with server(folder, stop=signal.SIGKILL):
+            feed_and_sync([0, 1])
+            assert "in use by another server" in refusal(folder, "--records 1", PORT + 2)
+            feed_and_sync([2])
+            expect_fetch(0, range(3))
+        with server(folder, port=PORT + 2) as second:
+            assert "restored records=3 stations=1" in second.log
+
+
+def a_changed_byte_is_refused_and_nothing_is_changed():
+    """The ticket's case 7."""
+    with new_folder() as folder:
+        with server(folder):
+            feed(("A", n) for n in range(1000))
+        [file] = [file for file in folder.iterdir() if payload(9) in file.read_bytes()]
+        stored = bytearray(file.read_bytes())
+        stored[stored.index(payload(9)) + 100] ^= 1
+        file.write_bytes(stored)
+
+        before = {file: file.read_bytes() for file in folder.iterdir()}
+        assert file.name in refusal(folder)
+        assert {file: file.read_bytes() for file in folder.iterdir()} == before
+
+
+@contextlib.contextmanager
+def size_limit(folder, records):
+    def watch():
+        while not is_done.wait(0.001):
+            with contextlib.suppress(FileNotFoundError):
+                sizes.append(sum(file.stat().st_size for file in folder.iterdir()))
+
+    is_done, sizes = threading.Event(), []
+    watcher = threading.Thread(target=watch, daemon=True)
+    watcher.start()
+    yield
+    is_done.set()
+    watcher.join()
+    assert max(sizes) <= 1200 * records + 10_000_000, max(sizes)
+
+
+def the_folder_stays_small_and_a_larger_size_brings_nothing_back():
+    """The ticket's case 8."""
+    with new_folder() as folder:
+        with server(folder, "--records 1000", signal.SIGKILL), size_limit(folder, 1000):
+            feed_and_sync(range(200_000))
+        with server(folder, "--records 5000", gaps=1):
+            expect_fetch(0, range(199_000, 200_000))
+
+
+def the_most_stations_outlast_their_records():
+    with new_folder() as folder:
+        with server(folder, "--records 1", signal.SIGINT), size_limit(folder, 1):
+            feed((f"{n % 10_000:05}", 0) for n in range(30_000))
+        with server(folder) as process, connect(FEED_PORT) as connection:
+            assert "restored records=1 stations=10000" in process.log
+            with subscribe(["STATION 00000 IU"]) as replies:
+                connection.sendall(b"IU 00000 00 BHZ D\n" + payload(3) + records_of_a([0]))
+                assert connection.recv(100) == b"ERROR too many stations\n"
+                expect_packets(replies, [3])
+
+
+def a_folder_that_cannot_be_made_is_refused():
+    with new_folder() as folder:
+        folder.parent.write_text("a file")
+        assert folder.parent.name in refusal(folder)
+
+
+def a_write_that_fails_ends_the_server():
+    def limit_files():
+        resource.setrlimit(resource.RLIMIT_FSIZE, (100_000, 100_000))
+
+    with new_folder() as folder:
+        with server(folder, stop=None, preexec_fn=limit_files) as process:
+            feed_and_sync(range(100))
+            with contextlib.suppress(ConnectionError), connect(FEED_PORT) as connection:
+                connection.sendall(records_of_a(range(100, 300)))
+            assert process.wait(10) == 1
+        assert "can't save records" in process.log
+        with server(folder), subscribe(["STATION A IU", f"FETCH {sequence(0)}"]) as replies:
+            expect_packets(replies, range(100))
+
+
+def a_feed_that_asks_for_every_record_to_be_acknowledged_is_not_slowed():
+    data = b"".join(records_of_a([n]) + b"SYNC\n" for n in range(50_000))
+    with new_folder() as folder, server(folder), connect(FEED_PORT) as connection:
+        began = time.monotonic()
+        connection.sendall(data)
+        assert connection.makefile("rb").read(3 * 50_000) == b"OK\n" * 50_000
+        assert time.monotonic() - began < 50_000 / 20_000
+
+
+def a_large_buffer_is_fed_and_restored_in_time():
+    with new_folder() as folder:
+        with server(folder, f"--records {LARGE}"):
+            began = time.monotonic()
+            feed_and_sync(range(LARGE))
+            assert time.monotonic() - began < LARGE / 20_000
+
+        began = time.monotonic()
+        with server(folder) as process:
+            assert time.monotonic() - began < LARGE / 100_000
+            assert f"restored records={LARGE} stations=1" in process.log
+            expect_fetch(0, range(LARGE))
+
+            with subscribe(["STATION A IU"]) as replies, connect(FEED_PORT) as connection:
+                began = time.monotonic()
+                connection.sendall(records_of_a([LARGE]))
+                expect_packets(replies, [LARGE])
+                assert time.monotonic() - began < 0.5
+
+
+run([
+    a_client_resumes_after_a_kill_at_any_moment,
+    a_second_server_is_refused_until_the_first_is_killed,
+    a_changed_byte_is_refused_and_nothing_is_changed,
+    the_folder_stays_small_and_a_larger_size_brings_nothing_back,
+    the_most_stations_outlast_their_records,
+    a_folder_that_cannot_be_made_is_refused,
+    a_write_that_fails_ends_the_server,
+    a_feed_that_asks_for_every_record_to_be_acknowledged_is_not_slowed,
+    a_large_buffer_is_fed_and_restored_in_time,
+])
