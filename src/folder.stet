@@ -3,6 +3,7 @@
 // unfinished in what the manifest describes, and whatever is wrong there is damage.
 import bytes
 import io
+import tasks
 import ./frame
 import ./manifest { Manifest, SegmentSize }
 import ./ring { Capacity, Entry, Ring }
@@ -152,15 +153,29 @@ pub fn Folder.append(edit self, entries: [Entry]) {
   is_new = @manifest.is_between_segments()
   at = if is_new { 0 } else { @last_segment_size }
   added = segment.encode(@manifest, edit @header, entries)
-  file = io.open_to_write(segment_path(@path, @manifest.segment_of(@manifest.next)), create: is_new)
+  path = segment_path(@path, @manifest.segment_of(@manifest.next))
+  file = when_a_file_is_free(() => io.open_to_write(path, create: is_new))
   file.write_at_yielding(at, added)
   file.sync()
   @last_segment_size = at + added.size
 
   first_segment = @manifest.first_segment()
   @manifest.extend(entries.size)
-  save_manifest(@path, @manifest)
-  for index in first_segment..@manifest.first_segment() { remove_segment(@path, index) }
+  when_a_file_is_free(() => save_manifest(@path, @manifest))
+  for index in first_segment..@manifest.first_segment() {
+    when_a_file_is_free(() => remove_segment(@path, index))
+  }
+}
+
+// A rush of connections can use up the process's files until the listeners have turned them away.
+// That's no fault of the disk, and mustn't let a client end the server.
+inline fn when_a_file_is_free<T: Any>(attempt: fn() -> T fails io.Error) -> T {
+  loop {
+    return attempt() catch e {
+      if e.reason is not :too_many or tasks.sleep(10ms) is not :woke { fail e }
+      continue
+    }
+  }
 }
 
 fn save_manifest(path: Path, manifest: Manifest) {

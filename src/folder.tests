@@ -136,6 +136,14 @@ test "other files are left alone" {
   for name in others { expect Fs.files["d/{name}"] == [1] }
 }
 
+test "a record waits for the process to have a file free" {
+  var folder = open_small(2).0, saved = 0
+  Disk.open.answer_next(:failed(:too_many))
+  folder.fill(2, edit saved)
+  _ = take folder
+  expect buffered() == entries(0, 2)
+}
+
 test "a folder that's open can't be opened again" {
   _first = open_small(5)
   expect open_small(1) fails Refusal.in_use("d")

@@ -184,6 +184,21 @@ def a_write_that_fails_ends_the_server():
             expect_packets(replies, range(100))
 
 
+def a_rush_of_connections_that_uses_up_the_files_does_not_end_the_server():
+    def limit_files():
+        resource.setrlimit(resource.RLIMIT_NOFILE, (64, 64))
+
+    with new_folder() as folder, server(folder, preexec_fn=limit_files):
+        with connect(FEED_PORT) as connection, contextlib.ExitStack() as stack:
+            for n in range(200):
+                connection.sendall(records_of_a([n]))
+                stack.enter_context(connect(PORT)).sendall(b"STATION B IU\rEND\r")
+            time.sleep(0.5)
+            stack.close()
+            connection.sendall(b"SYNC\n")
+            assert connection.recv(100) == b"OK\n"
+
+
 def a_feed_that_asks_for_every_record_to_be_acknowledged_is_not_slowed():
     data = b"".join(records_of_a([n]) + b"SYNC\n" for n in range(50_000))
     with new_folder() as folder, server(folder), connect(FEED_PORT) as connection:
@@ -221,6 +236,7 @@ run([
     the_most_stations_outlast_their_records,
     a_folder_that_cannot_be_made_is_refused,
     a_write_that_fails_ends_the_server,
+    a_rush_of_connections_that_uses_up_the_files_does_not_end_the_server,
     a_feed_that_asks_for_every_record_to_be_acknowledged_is_not_slowed,
     a_large_buffer_is_fed_and_restored_in_time,
 ])
