@@ -32,11 +32,23 @@ pub shared port Buffer = SharedRing {
 
 // Waits until the buffer has had every record before `position`. Returns false if it's canceled.
 pub fn wait_for(position: Int) -> Bool {
+  claim if result {
+    any Buffer.next_position returned next { next >= position }
+  }
+
   record_added.wait_until(forever, () => Buffer.next_position() >= position)
 }
 
 // With a data folder, records go through the backlog, which clients never see.
-pub data SharedRing { ring: Ring, backlog: Backlog? = none }
+pub type SharedRing { ring: Ring, backlog: Backlog? = none }
+  claim if @backlog is some(backlog) { backlog.follows(@ring) }
+
+pub fn SharedRing.new(take ring: Ring, is_saving: Bool) -> SharedRing {
+  claim identical(result.ring, old ring) and (result.backlog is not none) == is_saving
+
+  backlog = if is_saving { Backlog(ring) } else { none }
+  SharedRing { ring, backlog }
+}
 
 pub fn SharedRing.add(edit self, take record: Record) -> Bool {
   claim if old @backlog is not none { identical(@ring, old @ring) }
@@ -94,6 +106,12 @@ pub fn SharedRing.has_saved(self) -> Bool { @backlog is some(backlog) and backlo
 
 // Moves the oldest saved record into the buffer. Returns false if there's none.
 pub fn SharedRing.release(edit self) -> Bool {
+  claim if old @backlog is some(waiting) and waiting.saved > 0 {
+    result and @ring.entries.items().last() == waiting.queue.entries.items()[0]
+  } else {
+    not result and identical(@ring, old @ring)
+  }
+
   edit backlog = @backlog else return false
   is_released = backlog.release(edit @ring)
   if is_released { record_added.wake_all() }

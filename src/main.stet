@@ -4,7 +4,6 @@ import net
 import serving
 import tasks
 import server/listener
-import ./backlog { Backlog }
 import ./buffer { Buffer, SharedRing }
 import ./feed
 import ./feed_order { FeedOrder, Feeds }
@@ -47,7 +46,7 @@ fn main() {
   }
 
   empty = Ring(options.records else ring.default_capacity, first_sequence)
-  with Buffer = SharedRing { ring: empty } { serve(options) }
+  with Buffer = SharedRing(empty, is_saving: false) { serve(options) }
 }
 
 fn serve_from_folder(options: Options, path: Path, first_sequence: Sequence) {
@@ -58,8 +57,7 @@ fn serve_from_folder(options: Options, path: Path, first_sequence: Sequence) {
 
   Log.line("restored records={restored.ring.entries.size} stations={restored.ring.spans.size}")
 
-  backlog = Backlog(restored.ring)
-  with Buffer = SharedRing { ring: take restored.ring, backlog } {
+  with Buffer = SharedRing(take restored.ring, is_saving: true) {
     saver.run(edit data, () => serve(options))
   }
 }
