@@ -44,6 +44,25 @@ fn parse_label(line: [u8]) -> (Station, Stream)? {
 type Ending = refused(reason: Text) | failed(EndReason)
 
 pub fn serve(edit connection: Connection) {
+  // A record goes into the buffer as it was read, under the label that came before it.
+  claim before Buffer.add(record) {
+    last Connection.read_exact returned bytes
+      and bytes == record.payload
+      and last Connection.read_line returned line
+      and last parse_label(line) returned some((station, stream))
+      and station == record.station
+      and stream == record.stream
+  }
+
+  // Each record is added once, before the next is read.
+  claim before Buffer.add(_) {
+    Buffer.add.calls.size + 1 == Connection.read_exact.calls.size
+  }
+
+  claim before Connection.read_line(_, _) {
+    Buffer.add.calls.size == Connection.read_line.calls.size
+  }
+
   socket = connection.socket
   with Receipts = Owed() {
     ending = tasks.cancel_when(() => take_input(edit connection), () => receipts.send(socket))
@@ -76,25 +95,6 @@ fn wait_for_buffer(member: Member) {
 
 // Takes records until it has to refuse one, and returns why.
 fn take_records(edit connection: Connection, member: Member) -> Text {
-  // A record goes into the buffer as it was read, under the label that came before it.
-  claim before Buffer.add(record) {
-    last Connection.read_exact returned bytes
-      and bytes == record.payload
-      and last Connection.read_line returned line
-      and last parse_label(line) returned some((station, stream))
-      and station == record.station
-      and stream == record.stream
-  }
-
-  // Each record is added once, before the next is read.
-  claim before Buffer.add(_) {
-    Buffer.add.calls.size + 1 == Connection.read_exact.calls.size
-  }
-
-  claim before Connection.read_line(_, _) {
-    Buffer.add.calls.size == Connection.read_line.calls.size
-  }
-
   var output = Writer()
   loop {
     connection.mark_idle()
