@@ -708,11 +708,15 @@ test "a slow disk slows a burst, which doesn't overtake a prompt client" {
   with_server("--data D --first-sequence 0 --records 256", () => {
     since = checkpoint()
     expect subscribe("a", "STATION ANMO IU") == []
-    scenarios.set_disk_fault(:slow(1s))
+    scenarios.set_disk_fault(:slow(each(1s, 25s)))
     ids = List.filled_by(700, i => i)
     (_, reply) = tasks.all(
-      () => write_bytes("feed", ids.flat_map(id => labeled("IU ANMO 00 BHZ D", id)), 1m),
-      () => write_bytes_until("a", [], 1m, sofar => sofar.bytes().size >= 700 * 520),
+      // The feed's own write would otherwise give up after 30 s.
+      () => tasks.idle_write_timeout(
+        forever,
+        () => write_bytes("feed", ids.flat_map(id => labeled("IU ANMO 00 BHZ D", id)), 15m),
+      ),
+      () => write_bytes_until("a", [], 15m, sofar => sofar.bytes().size >= 700 * 520),
     )
     expect ids_in(reply.bytes()) == ids and gaps_logged(since) == []
   })
