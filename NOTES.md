@@ -38,6 +38,8 @@ None. README.md gives the limits that the owner has accepted.
   counting a size under 256 as 256 and one over 4,096 as 4,096.
 - A new folder logs `restored records=0 stations=0`. A start waits 1 s for a folder that's in use,
   since a server that was just killed may still have it.
+- Damage to the payload of a record that's been overwritten or dropped is ignored. Its label is needed
+  for its station's numbering until its segment is removed.
 - SYNC is in capitals, alone on a line that ends with LF or CR LF. Each gets its own `OK` and LF,
   before any `ERROR`, and a feed may go on without waiting for it. A feed that has closed its sending
   side or been refused has 60 s to read the rest. A shutdown may leave a SYNC unanswered.

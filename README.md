@@ -2,7 +2,7 @@
 
 A SeedLink version 3 server. It keeps the newest seismic records in a ring buffer in memory, relays
 them undecoded to the clients that select them, and lets a client resume by sequence number after a
-dropped connection.
+dropped connection. With `--data`, the buffer lasts through a restart, a crash or a power cut.
 
 ## Running it
 
@@ -14,9 +14,10 @@ dropped connection.
 | `--listen HOST:PORT` | Where clients connect. SeedLink has no sign-in, so whoever can reach it can read every record. |
 | `--feed-port PORT` | Take records on this port of 127.0.0.1, from any program on this machine. |
 | `--generate NET_STA` | Make up miniSEED records for this station, one a second for each of 00HHZ, 00HHN and 00HHE. It can be repeated. |
-| `--records N` | The buffer's size: 100,000 by default (about 70 MB), and at most 4,000,000 (about 2.5 GB). |
+| `--data DIR` | Keep the buffer in this folder, which is made if it's missing. Without it, nothing is written to disk. |
+| `--records N` | The buffer's size, which is at most 4,000,000 (about 2.5 GB of memory). The default is the folder's last size, or else 100,000 (about 70 MB). |
 | `--network NET` | The network of a station that a client names without one. The default is XX. |
-| `--first-sequence N` | Each station's first sequence number, in decimal. The default is random. Try 16777210 to see it wrap. |
+| `--first-sequence N` | The first sequence number of each station that the folder doesn't have yet, in decimal. The default is random. Try 16777210 to see it wrap. |
 
 In another bash, this reads two packets of the vertical channel:
 
@@ -31,6 +32,54 @@ Records that are fed on one connection after another stay in order, but one conn
 open is much faster.
 
     { echo 'IU ANMO 00 BHZ D'; head -c 512 /dev/urandom; } > /dev/tcp/127.0.0.1/18001
+
+To know when it can discard its copy, a feed sends the line `SYNC` in place of a label, with no record
+after it. It gets the line `OK` once all its earlier records would survive a power cut, or without
+`--data`, once they're in the buffer. It can go on sending meanwhile.
+
+## The data folder
+
+A record is saved before any client is sent it or sees it counted, so a slow disk delays records and
+slows the feeds. After SIGTERM or SIGINT the server saves all that it has taken, however long the disk
+takes. After a kill or a power cut it comes back by itself, with all but the records that it was still
+saving. Each start logs `restored records=N stations=M`. A smaller `--records` keeps the newest
+records and logs how many it dropped, and a larger one brings none back.
+
+The server's files are `tremor.manifest`, a hidden one while it's replacing that, and a
+`tremor.NUMBER.segment` for every 4,096 records. They take about 560 bytes for each record in the
+buffer, plus up to 6 MB. Other files are left alone.
+
+The server logs why and exits with 1 if the folder can't be made or written, if another server has it,
+or if a write fails. It does the same if something that it needs is damaged or missing, and then it
+names the file and changes nothing.
+
+**To start afresh after damage,** remove `DIR/tremor.*`, or name a new folder. The records and the
+stations' numbers are then lost. Leave out `--first-sequence`, so that a client's old number is
+unlikely to name a new record. If only an old segment is damaged, a `--records` that's small enough to
+drop all its records gets past it, and keeps every station's numbers.
+
+## Limits
+
+- **Damage that looks like an unfinished write.** Records count only once the manifest has them, so a
+  changed or cut file is noticed even at its last record, by a 32-bit checksum. But if the manifest is
+  replaced by an older copy from the same segment, up to 4,096 records after it are taken for an
+  unfinished write and discarded, and their numbers are used again. Nor can the server tell an older
+  copy of the whole folder, or one that has lost all its files.
+- **The disk** has to keep what it has synced through a power cut, and to rename files atomically,
+  which FAT doesn't. On a network disk, the lock may keep out only this machine's servers.
+- **A whole turn of the counter.** Once a station has had 16,777,216 more records, an old number looks
+  like a recent one. A client that resumes from it skips records, and no gap is logged. Without
+  `--data`, the same can happen after a restart, by a small chance or with `--first-sequence`.
+- **No client quotas.** All clients share one core and the memory. Dozens that repeat INFO STATIONS
+  about 10,000 stations slow a feed to under 10,000 records a second, and the largest request holds
+  7 MB. With `--data`, a rush of connections that uses up the process's files delays saving.
+- **A buffer of under 256 records** is allowed, but a burst can overwrite records in it before a
+  prompt client has seen them. That's logged as a gap.
+- **A buffer that's too large for the memory** isn't refused at the start. Once memory runs short,
+  feeds are disconnected, and the log says why. A start loads all of the folder's records, so if
+  they don't fit, give a smaller `--records`.
+- **An unread log.** If standard error is a pipe that nobody reads, the log keeps 1 MB of lines, and
+  then drops lines, gaps included, and says how many.
 
 ## The protocol
 
@@ -92,8 +141,18 @@ feed's records interleave, it's proved that:
   transfer starts from that request.
 - Each batch's packets are written to the connection once, and its gaps handed to the log, before
   the next batch is read. END is sent only after the last batch of a finished FETCH.
-- Each record that a feed reads goes into the buffer once and unchanged, under the label that came
-  before it, and before that feed reads another.
+- Each record that a feed reads goes into the buffer, or with `--data` into the backlog, once and
+  unchanged, under the label that came before it, and before that feed reads another.
+
+**Saving** (backlog.stet, buffer.stet, saver.stet, manifest.stet and folder.stet). With `--data`,
+it's proved that:
+- A record leaves the backlog for the buffer only once it counts as saved. It goes in order and
+  unchanged, under the number that it was given for the folder.
+- Records count as saved only after they've been appended to the folder. An append writes and syncs a
+  segment, and only then saves a manifest that counts them.
+- The manifest counts the newest records that fit the size, and a new size brings none back.
+- While serving, a segment is removed only after a manifest that doesn't need it has been saved. A
+  start saves and removes nothing until it has read the folder without a failure.
 
 **Where the proofs stop.** Those about a whole transfer are of one buffer and one reader, which
 delivery.stet drives as the server does. That the server shares one buffer in that way (buffer.stet
@@ -102,12 +161,16 @@ not that a command is carried out or answered, or that a waiting client is woken
 
 **Only tested:**
 - Cutting the input into lines and records, which lines are refused, and the replies.
+- The bytes of the folder's files, reading them back, noticing damage, and so that a restart restores
+  what was saved. The folder's size and its lock.
+- That each SYNC gets one OK, and not too early, and that a shutdown saves all that was taken.
 - The wording of the log, INFO, CAT and the generator.
 - All that depends on sockets and timing: the timeouts, the limits on connections, the order of
   records from one feed connection to the next, that a slow or flooding client stops nobody, and
   that bursts of records don't overtake a prompt client.
 
 The tests compare handshakes and resuming with plain models, and run the server on a simulated
-network. test/load.py runs the built server with 500 clients, with 10,000 stations, and with bursts,
-which the simulated network can't make. It hasn't been tried with a real client such as slinktool or
-ObsPy.
+network and disk, with kills, power cuts and failed writes. test/load.py runs the built server with
+500 clients, with 10,000 stations, and with bursts, which the simulated network can't make.
+test/restart.py runs it on a real disk, with kills and a million records. It hasn't been tried with a
+real power cut, or with a real client such as slinktool or ObsPy.
