@@ -1,7 +1,10 @@
 # Notes
 
 ## Open questions
-None. README.md gives the limits that the owner has accepted.
+- **Should a new feed wait longer for one that's in the middle of a flood?** The flooding feed can
+  seem to be out of input while megabytes that it wrote earlier are still in its own socket, where the
+  server can't see them. The new feed then overtakes those records. A grace period would make that
+  rarer, but would slow every new feed beside a busy one. A feed that waits for SYNC's OK is sure.
 
 ## Rules that must always hold
 1. I get only records of the stations that I chose, and only those that my selectors let through.
@@ -62,7 +65,8 @@ None. README.md gives the limits that the owner has accepted.
 - A client that closes its sending side gets what's buffered for it, and is then disconnected.
 - In INFO STATIONS, `end_seq` is the number that the station's next record will have. A level that
   the server doesn't have gets the reply to INFO ID, on the channel ERR.
-- Whatever was written on one feed connection before another was opened goes into the buffer first.
+- Whatever was written on one feed connection before another was opened goes into the buffer first,
+  unless the first is still flooding (see the open question).
   So new feeds start one at a time, each once the open ones have run out of input or sent 100,000
   more records' worth. Records that are written on several open connections have no order among
   them.

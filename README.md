@@ -67,6 +67,8 @@ drop all its records gets past it, and keeps every station's numbers.
   copy of the whole folder, or one that has lost all its files.
 - **The disk** has to keep what it has synced through a power cut, and to rename files atomically,
   which FAT doesn't. On a network disk, the lock may keep out only this machine's servers.
+- **Order across feeds.** A new feed can overtake the earlier records of one that's still writing at
+  full speed. To be sure of the order, wait for the first one's `OK` before opening the second.
 - **A whole turn of the counter.** Once a station has had 16,777,216 more records, an old number looks
   like a recent one. A client that resumes from it skips records, and no gap is logged. Without
   `--data`, the same can happen after a restart, by a small chance or with `--first-sequence`.

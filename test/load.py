@@ -311,10 +311,11 @@ def a_feed_that_does_not_read_its_replies_holds_up_nobody():
         deaf.sendall(burst * 5 + records_of_a([0]))
         flooder = threading.Thread(target=flood, daemon=True)
         flooder.start()
+        expect_packets(replies, [0])
         with connect(FEED_PORT) as other:
             other.sendall(records_of_a([1]) + b"SYNC\n")
             assert other.recv(100) == b"OK\n"
-        expect_packets(replies, [0, 1])
+        expect_packets(replies, [1])
         is_done.set()
         flooder.join()
 
