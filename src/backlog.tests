@@ -21,7 +21,7 @@ test "only saved records reach the buffer, in order and under the numbers that w
 
 test "the limit on stations counts both the buffer's and those that are waiting" {
   var buffered = Ring(3, 0)
-  for i in 1..ring.max_stations { expect buffered.continue_at(station("{i}"), 0) }
+  for i in 1..ring.max_stations { expect buffered.list(station("{i}")) }
 
   var backlog = Backlog(buffered)
   expect backlog.add(record("LAST", "BHZ", 0)) and not backlog.add(record("EXTRA", "BHZ", 0))

@@ -85,9 +85,9 @@ pub fn SharedRing.next_position(self) -> Int { @ring.next_position() }
 
 pub fn SharedRing.has_more(self, position: Int) -> Bool { position < @ring.next_position() }
 
-// Returns every station that has been fed, in the order of their first records.
+// Returns the listed stations, in order.
 pub fn SharedRing.stations(self) -> List<(Station, Span)> {
-  @ring.spans.map((station, span) => (station, span))
+  @ring.listed.map(station => (station, @ring.span(station)))
 }
 
 // Returns what the next position will be once the backlog is in the buffer.

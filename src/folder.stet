@@ -76,7 +76,8 @@ pub fn open(
   save_manifest(path, manifest)
   tidy(path, manifest, segments, last_segment_size)
 
-  next_numbers = Map.of_pairs(restored.ring.spans.map((station, span) => (station, span.next)))
+  next_numbers =
+    Map.of_pairs(restored.ring.listed.map(station => (station, restored.ring.span(station).next)))
   (Folder { path, lock, manifest, header: Header { next_numbers }, last_segment_size }, restored)
 }
 

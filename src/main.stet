@@ -55,7 +55,7 @@ fn serve_from_folder(options: Options, path: Path, first_sequence: Sequence) {
     Log.line("dropped {restored.dropped} records for the smaller size")
   }
 
-  Log.line("restored records={restored.ring.entries.size} stations={restored.ring.spans.size}")
+  Log.line("restored records={restored.ring.entries.size} stations={restored.ring.listed.size}")
 
   with Buffer = SharedRing(take restored.ring, is_saving: true) {
     saver.run(edit data, () => serve(options))

@@ -37,8 +37,10 @@ pub type Ring {
   first_number: Sequence,
   pub readonly entries: Deque<Entry> = Deque(),
   pub readonly oldest_position: Size = 0,
-  // A station stays here after its last record is overwritten, so that its numbering carries on.
+  // A station stays here for good, even if it's unlisted, so that its numbering carries on.
   pub readonly spans: Map<Station, Span> = Map(),
+  // The stations that clients are told of and that count toward the limit, in order.
+  pub readonly listed: Set<Station> = Set(),
   // This lets a client resume without looking through the other stations' records.
   index: Map<Station, Positions> = Map(),
 }
@@ -96,10 +98,10 @@ pub fn Ring.find(self, station: Station, number: Int) -> Int {
   position
 }
 
-// Adds a record, which overwrites the oldest if the ring is full. Returns false, and changes
-// nothing, if its station would be one too many.
+// Lists a record's station, and stores the record. Returns false, and changes nothing, if its
+// station would be one too many.
 pub fn Ring.add(edit self, take record: Record) -> Bool {
-  claim result == (old @spans.size < max_stations or (old @spans).has(old record.station))
+  claim result == (old @listed.size < max_stations or (old @listed).has(old record.station))
   claim if not result { identical(self, old self) }
 
   // Only the oldest record is ever lost, and only when there's no room.
@@ -116,30 +118,44 @@ pub fn Ring.add(edit self, take record: Record) -> Bool {
       == (old self).span(station).next + Int(result and station == old record.station)
   }
 
-  if @spans.size >= max_stations and not @spans.has(record.station) { return false }
+  if not @list(record.station) { return false }
+  @store(record)
+  true
+}
+
+// Lists a station after the others, unless it's listed already. Returns false, and changes nothing,
+// if it would be one too many.
+pub fn Ring.list(edit self, station: Station) -> Bool {
+  claim result == (old @listed.size < max_stations or (old @listed).has(station))
+  claim if not result { identical(self, old self) }
+  claim identical(self, Ring { ..old self, listed: @listed })
+
+  if @listed.size >= max_stations { return @listed.has(station) }
+  @listed.add(station)
+  true
+}
+
+// Numbers a record, which overwrites the oldest if the ring is full. This doesn't list its station.
+pub fn Ring.store(edit self, take record: Record) {
   if @entries.size == @capacity { _ = @take_oldest() }
   span = @span(record.station)
   next = Size.of(span.next + 1) else panic("no station is fed 2^56 records")
   @spans[record.station] = Span { ..span, next }
   @index.get_or_insert(record.station, Positions()).add(@oldest_position + @entries.size)
   @entries.push_back(Entry { number: span.next, record })
-  true
 }
 
 // Makes `number` the station's next, as it was in an earlier run. Returns false, and changes
-// nothing, if that wouldn't follow its buffered records, or if the station would be one too many.
+// nothing, if that wouldn't follow its buffered records. This doesn't list the station.
 pub fn Ring.continue_at(edit self, station: Station, number: Size) -> Bool {
   spec span = (old self).span(station)
-  claim result
-    == ((old @spans.size < max_stations or (old @spans).has(station))
-      and (span.next == number or span.oldest == span.next))
+  claim result == (span.next == number or span.oldest == span.next)
   claim if result { @span(station).next == number } else { identical(self, old self) }
   claim identical(self, Ring { ..old self, spans: @spans })
   claim every other: Station { other == station or @span(other) == (old self).span(other) }
 
   known = @spans.get(station)
   if known is some(found) and found.oldest < found.next { return found.next == number }
-  if known is none and @spans.size >= max_stations { return false }
   @spans[station] = Span { oldest: number, next: number }
   true
 }
@@ -159,7 +175,7 @@ pub fn Ring.sequel(self) -> Ring {
   claim every station: Station { result.span(station).oldest == @span(station).next }
 
   spans = Map.of_pairs(@spans.map((station, span) => (station, Span { ..span, oldest: span.next })))
-  Ring { capacity: max_capacity, first_number: @first_number, spans }
+  Ring { capacity: max_capacity, first_number: @first_number, spans, listed: @listed }
 }
 
 // A client whose last record is still buffered asks for the sequence number after that record's. It

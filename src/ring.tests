@@ -37,6 +37,18 @@ test "a station can continue from an earlier run's number, but not against its b
   expect ring.contents() == "A10 B50 C10"
 }
 
+fn Ring.catalog(self) -> Text { @listed.map(found => found.code).join(" ") }
+
+test "a station can have numbers and records without being listed" {
+  var ring = ring_with(5, "A")
+  expect ring.continue_at(station("B"), 50)
+  ring.store(record("B", "BHZ", 1))
+  expect ring.list(station("C")) and ring.list(station("A"))
+  expect ring.catalog() == "A C"
+  expect ring.add(record("B", "BHZ", 2))
+  expect ring.catalog() == "A C B" and ring.contents() == "A10 B50 B51"
+}
+
 test "a station too many is refused, and the others carry on" {
   var ring = Ring(2, 0), next = record("A", "BHZ", 0)
   for i in 0..max_stations {
@@ -44,7 +56,7 @@ test "a station too many is refused, and the others carry on" {
     expect ring.add(next)
   }
 
-  expect not ring.add(record("EXTRA", "BHZ", 1)) and not ring.continue_at(station("EXTRA"), 0)
+  expect not ring.add(record("EXTRA", "BHZ", 1)) and not ring.list(station("EXTRA"))
   expect ring.next_position() == max_stations
   expect ring.add(record("0", "BHZ", 2))
 }

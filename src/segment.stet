@@ -45,12 +45,13 @@ pub fn restore(manifest: Manifest, segment: Size, input: [u8], edit ring: Ring) 
   var at: Size = 0
   header = try bytes.try_decode<Header>(try frame.next(input, edit at, seed(manifest, start)))
   for station, number in header.next_numbers {
-    if not ring.continue_at(station, number) { return none }
+    if not ring.continue_at(station, number) or not ring.list(station) { return none }
   }
 
   for position in start..min(start + manifest.segment_size, manifest.next) {
     record_seed = seed(manifest, position)
     label = try bytes.try_decode<Label>(try frame.next(input, edit at, record_seed))
+    if not ring.list(label.station) { return none }
 
     // All that's needed of a record that was overwritten is its number.
     if position < manifest.oldest {
@@ -61,9 +62,7 @@ pub fn restore(manifest: Manifest, segment: Size, input: [u8], edit ring: Ring) 
 
     payload = try Payload.of(copy try frame.next(input, edit at, record_seed))
     if not ring.continue_at(label.station, label.number) { return none }
-    if not ring.add(Record { station: label.station, stream: label.stream, payload }) {
-      return none
-    }
+    ring.store(Record { station: label.station, stream: label.stream, payload })
   }
 
   at

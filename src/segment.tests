@@ -30,6 +30,7 @@ test "a segment gives back its buffered records, and every station's numbers in 
   expect ring.entries.map(found => found) == [entry("A", 8), entry("C", 30)]
   expect ring.spans.map((found, span) => "{found.code}:{span.oldest}-{span.next}").join(" ")
     == "K:6-6 A:8-9 B:21-21 C:30-31"
+  expect ring.listed.keys() == ring.spans.keys()
 }
 
 test "a change to any byte is noticed, unless it's in the payload of an overwritten record" {
