@@ -5,6 +5,7 @@ import bytes
 import io
 import tasks
 import ./frame
+import ./label { Station }
 import ./manifest { Manifest, SegmentSize }
 import ./ring { Capacity, Entry, Ring }
 import ./segment { Header }
@@ -38,8 +39,9 @@ pub type Folder {
   last_segment_size: Size,  // in bytes
 }
 
-// `dropped` counts the records that didn't fit a smaller size.
-pub data Restored { ring: Ring, dropped: Int }
+// `dropped` counts the records that didn't fit a smaller size, and `forgot` has the stations that
+// this start took off the list.
+pub data Restored { ring: Ring, dropped: Int, forgot: Set<Station> }
 
 data Contents {
   restored: Restored,
@@ -53,6 +55,7 @@ pub fn open(
   path: Path,
   capacity: Capacity?,
   first_number: Sequence,
+  forget: Set<Station> = Set(),
   segment_size: SegmentSize = usual_segment_size,
 ) -> (Folder, Restored) {
   // No file changes until all that's needed has been read.
@@ -70,7 +73,7 @@ pub fn open(
   }
 
   Contents { restored, manifest, segments, last_segment_size } =
-    read_contents(path, capacity, first_number, segment_size)
+    read_contents(path, capacity, first_number, forget, segment_size)
 
   // Even with no change, since the last run may have been killed before its manifest was durable.
   save_manifest(path, manifest)
@@ -85,6 +88,7 @@ fn read_contents(
   path: Path,
   capacity: Capacity?,
   first_number: Sequence,
+  forget: Set<Station>,
   segment_size: SegmentSize,
 ) -> Contents {
   claim never uses files except [files.read]
@@ -110,13 +114,20 @@ fn read_contents(
   count = manifest.count()
   manifest.resize(capacity else manifest.capacity)
   var buffered = Ring(manifest.capacity, first_number), last_segment_size: Size = 0
+
+  // The segments have later numbers for any of these that have been fed again.
+  for station, number in manifest.forgotten {
+    if not buffered.continue_at(station, number) { panic("an empty ring takes any number") }
+  }
+
   for index in manifest.first_segment()..manifest.segments_end() {
     file = segment_path(path, index)
     last_segment_size = segment.restore(manifest, index, read_needed(file), edit buffered)
       else fail Refusal.damaged(file.display())
   }
 
-  restored = Restored { ring: buffered, dropped: count - manifest.count() }
+  forgot = manifest.forget(edit buffered, forget)
+  restored = Restored { ring: buffered, dropped: count - manifest.count(), forgot }
   Contents { restored, manifest, segments, last_segment_size }
 }
 

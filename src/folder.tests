@@ -1,3 +1,4 @@
+import codec
 import system { FakeDisk }
 import ./samples { record, station }
 
@@ -147,4 +148,81 @@ test "a record waits for the process to have a file free" {
 test "a folder that's open can't be opened again" {
   _first = open_small(5)
   expect open_small(1) fails Refusal.in_use("d")
+}
+
+fn forget_stations(codes: Str) -> Restored {
+  open("d", none, 0, Set.of(codes.words().map(code => station(code)))).1
+}
+
+fn catalog(restored: Restored) -> Text { restored.ring.listed.map(found => found.code).join(" ") }
+
+test "a forgotten station stays unlisted, and its buffered records stay" {
+  run(5, 4)
+  restored = forget_stations("A C")
+  expect restored.forgot.keys() == [station("A")] and catalog(restored) == "B"
+  expect catalog(reopen(none)) == "B" and buffered() == entries(0, 4)
+  expect forget_stations("A").forgot.is_empty()
+}
+
+test "a power cut while forgetting leaves all the stations or none, and none once it's reported" {
+  run(5, 4)
+  Disk.garbles_torn_writes = true
+  Disk.power_loss_after = each(0..20)
+  forgot = forget_stations("A B").forgot.size catch _ { 0 }
+  Disk.restart(each(0..6))
+
+  listed = catalog(reopen(none))
+  expect listed == "" or (listed == "A B" and forgot == 0)
+  expect buffered() == entries(0, 4)
+}
+
+type Site = a | b | c
+type Step = feed(Site, count: Few) | forget(Site) | restart(size: Few)
+
+fn Site.code(self) -> Text { @name.upper_ascii() }
+
+// The model is from the ticket and NOTES.md. Each start has another first number.
+test "over any feeding and forgetting, it has the list, records and numbers that a model says" (
+  steps: List<Step>,
+) {
+  var listed = List<Text>(), numbers = Map<Text, Int>(), records = List<Entry>(), size = 4
+  for first_number, step in steps {
+    var forget = Set<Station>()
+    if step is :forget(site) { forget.add(station(site.code())) }
+    if step is :restart(new_size) and new_size > 0 { size = new_size }
+    var (folder, restored) = open("d", size, first_number, forget, segment_size: 3)
+
+    expect restored.forgot == forget.filter(named => listed.has(named.code))
+    listed.retain(code => not forget.has(station(code)))
+    if step is :feed(site, count) {
+      for _ in 0..count {
+        listed.push_unique(site.code())
+        edit number = numbers.get_or_insert(site.code(), first_number)
+        records.push(Entry { number, record: record(site.code(), "BHZ", folder.manifest.next) })
+        number += 1
+        folder.append(records.last_items(1))
+      }
+    }
+
+    _ = take folder
+    records = copy records.last_items(size)
+    restored = reopen(none)
+    expect catalog(restored) == listed.join(" ")
+    expect restored.ring.entries.map(found => found) == records
+    for code, number in numbers { expect restored.ring.span(station(code)).next == number }
+  }
+}
+
+fn hex_bytes(digits: Str) -> List<u8> { codec.from_hex(digits) else panic("not hexadecimal") }
+
+test "a folder that was written before there was --forget still opens" {
+  Fs.files["d/tremor.manifest"] =
+    hex_bytes("00000016859fa291a5d6a55ed1b1e80005190010011b49b18917ae8fd0db")
+  Fs.files["d/tremor.0000000000.segment"] = hex_bytes(
+    "0000000481a8ac607ed6a1c900000017830a32766bc482818c1046303042485a44074449555f415f0b6e44"
+      + "00000200{"00".repeat(512)}6a18a844"
+  )
+
+  expect catalog(reopen(none)) == "A" and buffered().map(found => found.number) == [7]
+  expect catalog(forget_stations("A")) == ""
 }

@@ -1,7 +1,8 @@
 // What a data folder holds. Here a record's position counts all that the folder has ever taken
 // before it. The records are in segments, which are files of `segment_size` positions each.
 import bytes { Bytes }
-import ./ring { Capacity }
+import ./label { Station }
+import ./ring { Capacity, Ring }
 
 pub type SegmentSize = Int where it >= 1
 
@@ -12,6 +13,9 @@ pub data Manifest {
   // The buffer's records are those from `oldest` up to but not including `next`.
   oldest: Size = 0,
   next: Size = 0,
+  // Each station that has ever been forgotten, with its next number as of the last time. It goes on
+  // from there if it's fed again, since a client may still hold one of its old numbers.
+  forgotten: Map<Station, Size> = Map(),
 }
 
 pub Manifest is Bytes
@@ -34,6 +38,18 @@ pub fn Manifest.extend(edit self, count: Size) {
 
   @next += count
   @resize(@capacity)
+}
+
+// Unlists stations in `ring`, and notes that for later starts. Returns those that were listed.
+pub fn Manifest.forget(edit self, edit ring: Ring, stations: Set<Station>) -> Set<Station> {
+  found = ring.unlist(stations)
+  for station in found { @forgotten[station] = ring.span(station).next }
+  found
+}
+
+// Returns true if the station has been forgotten since it had the record numbered `number`.
+pub fn Manifest.has_forgotten(self, station: Station, number: Int) -> Bool {
+  @forgotten.get(station) is some(next) and number < next
 }
 
 pub fn Manifest.segment_of(self, position: Size) -> Size { position / @segment_size }

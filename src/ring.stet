@@ -135,6 +135,13 @@ pub fn Ring.list(edit self, station: Station) -> Bool {
   true
 }
 
+// Takes stations off the list, and returns those that were on it.
+pub fn Ring.unlist(edit self, stations: Set<Station>) -> Set<Station> {
+  found = stations.intersection(@listed)
+  @listed.retain(station => not stations.has(station))
+  found
+}
+
 // Numbers a record, which overwrites the oldest if the ring is full. This doesn't list its station.
 pub fn Ring.store(edit self, take record: Record) {
   if @entries.size == @capacity { _ = @take_oldest() }

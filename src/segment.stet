@@ -1,5 +1,5 @@
-// The bytes of a segment. It begins with a frame that has each station's next number, so it needs
-// none of the segments before it. Then each record has a frame for its label and one for its
+// The bytes of a segment. It begins with a frame that has each listed station's next number, so it
+// needs none of the segments before it. Then each record has a frame for its label and one for its
 // payload.
 import bytes { Bytes }
 import crc
@@ -8,7 +8,7 @@ import ./label { Station, Stream }
 import ./manifest { Manifest }
 import ./ring { Entry, Payload, Record, Ring, record_size }
 
-// The stations are in the order of their first records.
+// The stations are in the order in which they're listed.
 pub data Header { next_numbers: Map<Station, Size> }
 
 pub Header is Bytes
@@ -45,13 +45,14 @@ pub fn restore(manifest: Manifest, segment: Size, input: [u8], edit ring: Ring) 
   var at: Size = 0
   header = try bytes.try_decode<Header>(try frame.next(input, edit at, seed(manifest, start)))
   for station, number in header.next_numbers {
-    if not ring.continue_at(station, number) or not ring.list(station) { return none }
+    if not relist(manifest, station, number - 1, edit ring) { return none }
+    if not ring.continue_at(station, number) { return none }
   }
 
   for position in start..min(start + manifest.segment_size, manifest.next) {
     record_seed = seed(manifest, position)
     label = try bytes.try_decode<Label>(try frame.next(input, edit at, record_seed))
-    if not ring.list(label.station) { return none }
+    if not relist(manifest, label.station, label.number, edit ring) { return none }
 
     // All that's needed of a record that was overwritten is its number.
     if position < manifest.oldest {
@@ -66,6 +67,12 @@ pub fn restore(manifest: Manifest, segment: Size, input: [u8], edit ring: Ring) 
   }
 
   at
+}
+
+// Lists a station that had a record numbered `number`, unless it has been forgotten since. Returns
+// false if it would be one too many.
+fn relist(manifest: Manifest, station: Station, number: Int, edit ring: Ring) -> Bool {
+  manifest.has_forgotten(station, number) or ring.list(station)
 }
 
 fn seed(manifest: Manifest, position: Size) -> u32 {
