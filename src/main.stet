@@ -30,6 +30,7 @@ data Options is cli.Cli {
   feed_port: net.Port?,  // the port on 127.0.0.1 that takes records
   generate: List<Station>,  // a station to make up records for, such as XX_DEMO
   data: cli.File?,  // a folder that keeps the buffer through a restart
+  forget: List<Station>,  // a station that the folder should no longer list, such as IU_AMNO
   records: Capacity?,  // how many records the buffer holds (default: as before, or 100,000)
   first_sequence: Sequence?,  // each station's first number, in decimal (default: random)
 }
@@ -37,6 +38,9 @@ data Options is cli.Cli {
 // The exit code is 2 for a bad option, and 1 for any other failure.
 fn main() {
   options = cli.read<Options>("tremor")
+  if options.data is none and not options.forget.is_empty() {
+    fail cli.invalid("tremor", "--forget needs --data")
+  }
 
   // If every run began at zero, a number that a client kept from the last run would soon name an
   // unrelated record of this one, and resuming from it would skip those before it.
@@ -50,7 +54,9 @@ fn main() {
 }
 
 fn serve_from_folder(options: Options, path: Path, first_sequence: Sequence) {
-  var (data, restored) = folder.open(path, options.records, first_sequence)
+  forget = Set.of(options.forget)
+  var (data, restored) = folder.open(path, options.records, first_sequence, forget)
+  for station in forget { log_forgetting(station, restored.forgot.has(station)) }
   if restored.dropped > 0 {
     Log.line("dropped {restored.dropped} records for the smaller size")
   }
@@ -60,6 +66,10 @@ fn serve_from_folder(options: Options, path: Path, first_sequence: Sequence) {
   with Buffer = SharedRing(take restored.ring, is_saving: true) {
     saver.run(edit data, () => serve(options))
   }
+}
+
+fn log_forgetting(station: Station, was_listed: Bool) {
+  if was_listed { Log.line("forgot {station}") } else { Log.line("no station {station} to forget") }
 }
 
 fn serve(options: Options) {
