@@ -163,6 +163,52 @@ def the_most_stations_outlast_their_records():
                 expect_packets(replies, [3])
 
 
+def catalog():
+    with connect(PORT) as connection, connection.makefile("r") as replies:
+        connection.sendall(b"CAT\rBYE\r")
+        return replies.read().split()[1::2]
+
+
+def a_forgotten_station_frees_its_place():
+    """Case 5 of --forget."""
+    def offer(*codes):
+        with connect(FEED_PORT) as connection:
+            records = (f"XX {code} 00 BHZ D\n".encode() + payload(0) for code in codes)
+            connection.sendall(b"".join(records) + b"SYNC\n")
+            return connection.recv(100)
+
+    codes = [f"S{n}" for n in range(10_000)]
+    with new_folder() as folder:
+        with server(folder, "--records 1"):
+            assert offer(*codes) == b"OK\n"
+        with server(folder, "--forget XX_S0") as process:
+            assert "restored records=1 stations=9999" in process.log
+            assert offer("NEW") == b"OK\n"
+            assert offer("MORE") == offer("S0") == b"ERROR too many stations\n"
+        with server(folder) as process:
+            assert "restored records=1 stations=10000" in process.log
+            assert catalog() == [*codes[1:], "NEW"]
+
+
+def the_most_stations_are_forgotten_at_once_again_and_again():
+    with new_folder() as folder:
+        for letter in "BCD":
+            codes = [f"{letter}{n}" for n in range(10_000)]
+            with server(folder):
+                feed((code, 0) for code in codes)
+            options = " ".join(f"--forget IU_{code}" for code in codes)
+            with server(folder, options, signal.SIGKILL) as process:
+                assert process.log.splitlines()[:-1] == [f"forgot IU_{code}" for code in codes]
+
+        with server(folder) as process:
+            assert "restored records=30000 stations=0" in process.log
+        with server(folder, "--records 1000"), size_limit(folder, 1000):
+            began = time.monotonic()
+            feed_and_sync(range(100_000))
+            assert time.monotonic() - began < 100_000 / 20_000
+            assert catalog() == ["A"]
+
+
 def a_folder_that_cannot_be_made_is_refused():
     with new_folder() as folder:
         folder.parent.write_text("a file")
@@ -234,6 +280,8 @@ run([
     a_changed_byte_is_refused_and_nothing_is_changed,
     the_folder_stays_small_and_a_larger_size_brings_nothing_back,
     the_most_stations_outlast_their_records,
+    a_forgotten_station_frees_its_place,
+    the_most_stations_are_forgotten_at_once_again_and_again,
     a_folder_that_cannot_be_made_is_refused,
     a_write_that_fails_ends_the_server,
     a_rush_of_connections_that_uses_up_the_files_does_not_end_the_server,
