@@ -67,6 +67,13 @@ pub fn open(
   claim if succeeds { save_manifest returned _ }
   claim never uses files except [io.make_folders, io.lock, read_contents, save_manifest, tidy]
 
+  // A station is only reported as forgotten if the saved manifest says so.
+  claim if succeeds {
+    last save_manifest(_, saved) returned _ and every station in result.1.forgot {
+      saved.forgotten.get(station) == result.1.ring.span(station).next
+    }
+  }
+
   io.make_folders(path)
   lock = io.lock("{path}/", lock_wait) catch io.Error { reason: :busy, .. } {
     fail Refusal.in_use(path.display())
@@ -92,6 +99,11 @@ fn read_contents(
   segment_size: SegmentSize,
 ) -> Contents {
   claim never uses files except [files.read]
+  claim if succeeds {
+    every station in result.restored.forgot {
+      result.manifest.forgotten.get(station) == result.restored.ring.span(station).next
+    }
+  }
 
   names = io.list_names(path)
   segments = names.filter_map(name => parse_segment_name(name))

@@ -54,6 +54,10 @@ fn main() {
 }
 
 fn serve_from_folder(options: Options, path: Path, first_sequence: Sequence) {
+  claim before log_forgetting(station, was_listed) {
+    any folder.open returned opened { was_listed == opened.1.forgot.has(station) }
+  }
+
   forget = Set.of(options.forget)
   var (data, restored) = folder.open(path, options.records, first_sequence, forget)
   for station in forget { log_forgetting(station, restored.forgot.has(station)) }

@@ -42,6 +42,28 @@ pub fn Manifest.extend(edit self, count: Size) {
 
 // Unlists stations in `ring`, and notes that for later starts. Returns those that were listed.
 pub fn Manifest.forget(edit self, edit ring: Ring, stations: Set<Station>) -> Set<Station> {
+  claim every station: Station {
+    result.has(station) == (stations.has(station) and (old ring).listed.has(station))
+  }
+
+  // No record or number changes, and the other stations stay listed in their order.
+  claim ring.listed.keys() == (old ring).listed.keys().filter(station => not stations.has(station))
+  claim identical(ring.entries, (old ring).entries) and identical(ring.spans, (old ring).spans)
+  claim identical(self, Manifest { ..old self, forgotten: @forgotten })
+
+  // This covers all the records that those stations have had, and none that they'll have.
+  claim every station in result { @forgotten.get(station) == ring.span(station).next }
+  claim every station: Station {
+    every number: Int {
+      @has_forgotten(station, number)
+        == if result.has(station) {
+          number < ring.span(station).next
+        } else {
+          (old self).has_forgotten(station, number)
+        }
+    }
+  }
+
   found = ring.unlist(stations)
   for station in found { @forgotten[station] = ring.span(station).next }
   found

@@ -103,6 +103,7 @@ pub fn Ring.find(self, station: Station, number: Int) -> Int {
 pub fn Ring.add(edit self, take record: Record) -> Bool {
   claim result == (old @listed.size < max_stations or (old @listed).has(old record.station))
   claim if not result { identical(self, old self) }
+  claim if result { lists_last(old @listed, @listed, old record.station) }
 
   // Only the oldest record is ever lost, and only when there's no room.
   spec dropped = if (old @entries).size == old @capacity { 1 } else { 0 }
@@ -128,6 +129,7 @@ pub fn Ring.add(edit self, take record: Record) -> Bool {
 pub fn Ring.list(edit self, station: Station) -> Bool {
   claim result == (old @listed.size < max_stations or (old @listed).has(station))
   claim if not result { identical(self, old self) }
+  claim if result { lists_last(old @listed, @listed, station) }
   claim identical(self, Ring { ..old self, listed: @listed })
 
   if @listed.size >= max_stations { return @listed.has(station) }
@@ -135,8 +137,15 @@ pub fn Ring.list(edit self, station: Station) -> Bool {
   true
 }
 
+// Returns true if `after` is `before`, with the station at its end unless it was there already.
+spec fn lists_last(before: Set<Station>, after: Set<Station>, station: Station) -> Bool {
+  after.keys() == before.keys() + if before.has(station) { [] } else { [station] }
+}
+
 // Takes stations off the list, and returns those that were on it.
 pub fn Ring.unlist(edit self, stations: Set<Station>) -> Set<Station> {
+  claim identical(self, Ring { ..old self, listed: @listed })
+
   found = stations.intersection(@listed)
   @listed.retain(station => not stations.has(station))
   found
