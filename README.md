@@ -15,9 +15,10 @@ dropped connection. With `--data`, the buffer lasts through a restart, a crash o
 | `--feed-port PORT` | Take records on this port of 127.0.0.1, from any program on this machine. |
 | `--generate NET_STA` | Make up miniSEED records for this station, one a second for each of 00HHZ, 00HHN and 00HHE. It can be repeated. |
 | `--data DIR` | Keep the buffer in this folder, which is made if it's missing. Without it, nothing is written to disk. |
+| `--forget NET_STA` | Stop listing this station, as described below. It needs `--data`, and can be repeated. |
 | `--records N` | The buffer's size, which is at most 4,000,000 (about 2.5 GB of memory). The default is the folder's last size, or else 100,000 (about 70 MB). |
 | `--network NET` | The network of a station that a client names without one. The default is XX. |
-| `--first-sequence N` | The first sequence number of each station that the folder doesn't have yet, in decimal. The default is random. Try 16777210 to see it wrap. |
+| `--first-sequence N` | The first sequence number of each station that the folder has never had, in decimal. The default is random. Try 16777210 to see it wrap. |
 
 In another bash, this reads two packets of the vertical channel:
 
@@ -47,11 +48,19 @@ records and logs how many it dropped, and a larger one brings none back.
 
 The server's files are `tremor.manifest`, a hidden one while it's replacing that, and a
 `tremor.NUMBER.segment` for every 4,096 records. They take about 560 bytes for each record in the
-buffer, plus up to 6 MB. Other files are left alone.
+buffer, plus up to 6 MB and about 15 bytes for each station that's ever been forgotten.
+Other files are left alone.
 
 The server logs why and exits with 1 if the folder can't be made or written, if another server has it,
 or if a write fails. It does the same if something that it needs is damaged or missing, and then it
 names the file and changes nothing.
+
+**To forget a retired or mistyped station,** start once with `--forget IU_AMNO`. The server logs
+`forgot IU_AMNO`, or else `no station IU_AMNO to forget`. From then on, through any restart, CAT and
+INFO STATIONS don't list it, and it counts neither in `stations=M` nor toward the limit of 10,000.
+Any records of it that are buffered stay until they're overwritten, and a client can still choose it.
+If it's fed or generated again, it needs a free place and is listed last, as a new station is. But its
+numbers go on from its old ones, so that no client's number comes to name another record.
 
 **To start afresh after damage,** remove `DIR/tremor.*`, or name a new folder. The records and the
 stations' numbers are then lost. Leave out `--first-sequence`, so that a client's old number is
@@ -67,6 +76,12 @@ drop all its records gets past it, and keeps every station's numbers.
   copy of the whole folder, or one that has lost all its files.
 - **The disk** has to keep what it has synced through a power cut, and to rename files atomically,
   which FAT doesn't. On a network disk, the lock may keep out only this machine's servers.
+- **Very many forgotten stations.** Their numbers are in the manifest, which is written with each batch
+  of records. With 10,000, that takes about 2 ms longer. With 100,000, a feed was slowed to 120,000
+  records a second, or to 12,000 with a buffer of 256. Beyond that, they can take the folder over
+  1,200 bytes a record plus 10 MB.
+- **Going back.** A build from before `--forget` refuses a folder that this one has opened, and says
+  that the manifest is damaged. It changes nothing, and this build still opens the folder.
 - **Order across feeds.** A new feed can overtake the earlier records of one that's still writing at
   full speed. To be sure of the order, wait for the first one's `OK` before opening the second.
 - **A whole turn of the counter.** Once a station has had 16,777,216 more records, an old number looks
@@ -156,6 +171,13 @@ it's proved that:
 - While serving, a segment is removed only after a manifest that doesn't need it has been saved. A
   start saves and removes nothing until it has read the folder without a failure.
 
+**Forgetting** (ring.stet, manifest.stet, folder.stet and main.stet). It's proved that:
+- Forgetting takes just the named stations off the list, and leaves the rest in their order. It changes
+  no record and no number.
+- A station is handed to the log as forgotten only after a manifest that says so has been saved.
+- Adding a record lists its station after the others, unless it's listed already. Only listed stations
+  count toward the limit.
+
 **Where the proofs stop.** Those about a whole transfer are of one buffer and one reader, which
 delivery.stet drives as the server does. That the server shares one buffer in that way (buffer.stet
 and main.stet) is only tested. The claims about connections say that nothing wrong is passed on, and
@@ -165,13 +187,14 @@ not that a command is carried out or answered, or that a waiting client is woken
 - Cutting the input into lines and records, which lines are refused, and the replies.
 - The bytes of the folder's files, reading them back, noticing damage, and so that a restart restores
   what was saved. The folder's size and its lock.
+- That a later start leaves a forgotten station unlisted, and restores its numbers and the list's order.
 - That each SYNC gets one OK, and not too early, and that a shutdown saves all that was taken.
 - The wording of the log, INFO, CAT and the generator.
 - All that depends on sockets and timing: the timeouts, the limits on connections, the order of
   records from one feed connection to the next, that a slow or flooding client stops nobody, and
   that bursts of records don't overtake a prompt client.
 
-The tests compare handshakes and resuming with plain models, and run the server on a simulated
+The tests compare handshakes, resuming and forgetting with plain models, and run the server on a simulated
 network and disk, with kills, power cuts and failed writes. test/load.py runs the built server with
 500 clients, with 10,000 stations, and with bursts, which the simulated network can't make.
 test/restart.py runs it on a real disk, with kills and a million records. It hasn't been tried with a
