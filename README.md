@@ -78,8 +78,8 @@ drop all its records gets past it, and keeps every station's numbers.
   which FAT doesn't. On a network disk, the lock may keep out only this machine's servers.
 - **Very many forgotten stations.** Their numbers are in the manifest, which is written with each batch
   of records. With 10,000, that takes about 2 ms longer. With 100,000, a feed was slowed to 120,000
-  records a second, or to 12,000 with a buffer of 256. Beyond that, they can take the folder over
-  1,200 bytes a record plus 10 MB.
+  records a second, or to 12,000 with a buffer of 256. A few times that many can take the folder
+  over 1,200 bytes a record plus 10 MB.
 - **Going back.** A build from before `--forget` refuses a folder that this one has opened, and says
   that the manifest is damaged. It changes nothing, and this build still opens the folder.
 - **Order across feeds.** A new feed can overtake the earlier records of one that's still writing at
@@ -175,8 +175,8 @@ it's proved that:
 - Forgetting takes just the named stations off the list, and leaves the rest in their order. It changes
   no record and no number.
 - A station is handed to the log as forgotten only after a manifest that says so has been saved.
-- Adding a record lists its station after the others, unless it's listed already. Only listed stations
-  count toward the limit.
+- A record that's taken lists its station after the others, unless it's listed already. Only listed
+  stations count toward the limit.
 
 **Where the proofs stop.** Those about a whole transfer are of one buffer and one reader, which
 delivery.stet drives as the server does. That the server shares one buffer in that way (buffer.stet
@@ -194,8 +194,8 @@ not that a command is carried out or answered, or that a waiting client is woken
   records from one feed connection to the next, that a slow or flooding client stops nobody, and
   that bursts of records don't overtake a prompt client.
 
-The tests compare handshakes, resuming and forgetting with plain models, and run the server on a simulated
-network and disk, with kills, power cuts and failed writes. test/load.py runs the built server with
-500 clients, with 10,000 stations, and with bursts, which the simulated network can't make.
+The tests compare handshakes, resuming and forgetting with plain models, and run the server on a
+simulated network and disk, with kills, power cuts and failed writes. test/load.py runs the built server
+with 500 clients, with 10,000 stations, and with bursts, which the simulated network can't make.
 test/restart.py runs it on a real disk, with kills and a million records. It hasn't been tried with a
 real power cut, or with a real client such as slinktool or ObsPy.
