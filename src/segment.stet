@@ -45,7 +45,12 @@ pub fn restore(manifest: Manifest, segment: Size, input: [u8], edit ring: Ring) 
   var at: Size = 0
   header = try bytes.try_decode<Header>(try frame.next(input, edit at, seed(manifest, start)))
   for station, number in header.next_numbers {
-    if not relist(manifest, station, number - 1, edit ring) { return none }
+    // A later header has no station that the segments before it didn't.
+    if segment == manifest.first_segment()
+        and not relist(manifest, station, number - 1, edit ring) {
+      return none
+    }
+
     if not ring.continue_at(station, number) { return none }
   }
 
