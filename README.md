@@ -158,15 +158,16 @@ feed's records interleave, it's proved that:
   transfer starts from that request.
 - Each batch's packets are written to the connection once, and its gaps handed to the log, before
   the next batch is read. END is sent only after the last batch of a finished FETCH.
-- Each record that a feed reads goes into the buffer, or with `--data` into the backlog, once and
-  unchanged, under the label that came before it, and before that feed reads another.
+- Each record that a feed reads is handed to the buffer once and unchanged, under the label that came
+  before it, and before that feed reads another.
 
-**Saving** (backlog.stet, buffer.stet, saver.stet, manifest.stet and folder.stet). With `--data`,
-it's proved that:
+**Saving** (backlog.stet, buffer.stet, saver.stet, manifest.stet and folder.stet). With `--data`, a
+record waits in a backlog until it's saved. Records are kept in segment files, and the manifest says
+which of them count. It's proved that:
 - A record leaves the backlog for the buffer only once it counts as saved. It goes in order and
   unchanged, under the number that it was given for the folder.
-- Records count as saved only after they've been appended to the folder. An append writes and syncs a
-  segment, and only then saves a manifest that counts them.
+- Records are reported as saved only after a segment has been written and synced, and then a manifest
+  that counts them has been saved.
 - The manifest counts the newest records that fit the size, and a new size brings none back.
 - While serving, a segment is removed only after a manifest that doesn't need it has been saved. A
   start saves and removes nothing until it has read the folder without a failure.
@@ -175,21 +176,26 @@ it's proved that:
 - Forgetting takes just the named stations off the list, and leaves the rest in their order. It changes
   no record and no number.
 - A station is handed to the log as forgotten only after a manifest that says so has been saved.
-- A record that's taken lists its station after the others, unless it's listed already. Only listed
-  stations count toward the limit.
+- When a record is added to the buffer, its station is listed after the others, unless it's listed
+  already. Only listed stations count toward the buffer's limit. But with `--data`, records come
+  through the backlog, which has a list of its own. So it's only tested that forgetting frees a place,
+  and that a forgotten station is listed again when it's fed.
 
-**Where the proofs stop.** Those about a whole transfer are of one buffer and one reader, which
-delivery.stet drives as the server does. That the server shares one buffer in that way (buffer.stet
-and main.stet) is only tested. The claims about connections say that nothing wrong is passed on, and
-not that a command is carried out or answered, or that a waiting client is woken.
+**Where the proofs stop.** The parts above are proved separately, and the code that joins them is mostly
+only tested (buffer.stet and main.stet). That code gives the options to the folder, stores the records
+that a feed hands over, marks the right ones as saved, and passes each client its batches. A whole
+transfer is proved for one buffer and one client, which delivery.stet drives as the server does.
+
+The proofs about connections say that nothing wrong is passed on. They don't say that a command is
+carried out or answered, or that a waiting client is woken.
 
 **Only tested:**
 - Cutting the input into lines and records, which lines are refused, and the replies.
 - The bytes of the folder's files, reading them back, noticing damage, and so that a restart restores
-  what was saved. The folder's size and its lock.
+  what was saved. Which segments a start removes or trims, the folder's size, and its lock.
 - That a later start leaves a forgotten station unlisted, and restores its numbers and the list's order.
 - That each SYNC gets one OK, and not too early, and that a shutdown saves all that was taken.
-- The wording of the log, INFO, CAT and the generator.
+- What INFO and CAT list, the wording of the log, and the generator.
 - All that depends on sockets and timing: the timeouts, the limits on connections, the order of
   records from one feed connection to the next, that a slow or flooding client stops nobody, and
   that bursts of records don't overtake a prompt client.
