@@ -5,8 +5,10 @@ import os
 import pathlib
 import random
 import resource
+import shutil
 import signal
 import subprocess
+import sys
 import tempfile
 import threading
 import time
@@ -24,17 +26,34 @@ def new_folder():
         yield pathlib.Path(parent, "not", "made")
 
 
+def slow_disk(sync_ms):
+    """Returns what to put before a command so that each of its syncs takes that long."""
+    delay = f"-e trace=fsync -e inject=fsync:delay_enter={sync_ms * 1000}"
+    return f"strace -D -f --seccomp-bpf -o /dev/null {delay}".split() if sync_ms else []
+
+
+def skip_without_strace():
+    if not shutil.which("strace"):
+        pathlib.Path(os.environ["SKIP_FILE"]).write_text("strace is needed to slow the disk")
+        sys.exit()
+
+
+def file_limit(count):
+    return lambda: resource.setrlimit(resource.RLIMIT_NOFILE, (count, count))
+
+
 def command(folder, options="", port=PORT):
     common = f"--listen 127.0.0.1:{port} --feed-port {port + 1} --first-sequence {FIRST}"
     return [os.environ["PROGRAM"], "--data", folder, *common.split(), *options.split()]
 
 
 @contextlib.contextmanager
-def server(folder, options="", stop=signal.SIGTERM, gaps=0, port=PORT, **settings):
+def server(folder, options="", stop=signal.SIGTERM, gaps=0, port=PORT, sync_ms=0, **settings):
     """The process's `log` has its lines so far, and all of them once it has been stopped."""
     with tempfile.TemporaryFile("w+") as log:
         process = subprocess.Popen(
-            command(folder, options, port), stdout=subprocess.PIPE, stderr=log, **settings)
+            slow_disk(sync_ms) + command(folder, options, port),
+            stdout=subprocess.PIPE, stderr=log, **settings)
         try:
             assert process.stdout.readline() and process.stdout.readline(), "it didn't start"
             process.log = os.pread(log.fileno(), 1 << 20, 0).decode()
@@ -231,10 +250,7 @@ def a_write_that_fails_ends_the_server():
 
 
 def a_rush_of_connections_that_uses_up_the_files_does_not_end_the_server():
-    def limit_files():
-        resource.setrlimit(resource.RLIMIT_NOFILE, (64, 64))
-
-    with new_folder() as folder, server(folder, preexec_fn=limit_files):
+    with new_folder() as folder, server(folder, preexec_fn=file_limit(64)):
         with connect(FEED_PORT) as connection, contextlib.ExitStack() as stack:
             for n in range(200):
                 connection.sendall(records_of_a([n]))
@@ -274,7 +290,7 @@ def a_large_buffer_is_fed_and_restored_in_time():
                 assert time.monotonic() - began < 0.5
 
 
-run([
+CHECKS = [
     a_client_resumes_after_a_kill_at_any_moment,
     a_second_server_is_refused_until_the_first_is_killed,
     a_changed_byte_is_refused_and_nothing_is_changed,
@@ -287,4 +303,7 @@ run([
     a_rush_of_connections_that_uses_up_the_files_does_not_end_the_server,
     a_feed_that_asks_for_every_record_to_be_acknowledged_is_not_slowed,
     a_large_buffer_is_fed_and_restored_in_time,
-])
+]
+
+if __name__ == "__main__":
+    run(CHECKS)
