@@ -737,8 +737,9 @@ test "on a slow disk, feeds that have ended don't use up the places" {
   with_server("--data D --first-sequence 0", () => {
     scenarios.set_disk_fault(:slow(20s))
     ids = List.filled_by(120, i => i)
+    ending = each("", "SYNC\n")
     for id in ids {
-      _ = write_bytes("feed", labeled("IU ANMO 00 BHZ D", id), 10ms)
+      _ = write_bytes("feed", concat([labeled("IU ANMO 00 BHZ D", id), ending]), 10ms)
       close("feed")
     }
 
