@@ -2,7 +2,6 @@
 """Tries the built server with new feeds that come while another sends at full speed."""
 import concurrent.futures
 import contextlib
-import itertools
 import threading
 import time
 
@@ -12,22 +11,22 @@ from restart import expect_fetch, new_folder, server
 
 @contextlib.contextmanager
 def flood(count=None):
-    """Feeds that many records of IU F on one connection, or else goes on until the block ends."""
+    """Feeds that many records of IU F on one connection, or else goes on until the block ends.
+    Its value is a function that says how many it has written."""
     def send():
+        nonlocal written
         burst = b"".join(b"IU F 00 BHZ D\n" + payload(n) for n in range(2000))
-        with connect(FEED_PORT) as connection:
-            for _ in range(count // 2000) if count else itertools.count():
-                connection.sendall(burst)
-                if is_done.is_set() and not count:
-                    break
-            connection.sendall(b"SYNC\n")
-            assert connection.recv(100) == b"OK\n"
+        while written < count if count else not is_done.is_set():
+            connection.sendall(burst)
+            written += 2000
+        connection.sendall(b"SYNC\n")
+        assert connection.recv(100) == b"OK\n"
 
-    is_done = threading.Event()
-    with concurrent.futures.ThreadPoolExecutor() as pool:
+    is_done, written = threading.Event(), 0
+    with connect(FEED_PORT) as connection, concurrent.futures.ThreadPoolExecutor() as pool:
         flooder = pool.submit(send)
         try:
-            yield
+            yield lambda: written
         finally:
             is_done.set()
         flooder.result()
@@ -38,20 +37,24 @@ def send_and_close(data):
         connection.sendall(data)
 
 
-def seconds_until_ok(data=b""):
+def feed_until_ok(data=b""):
     """A new feed's OK comes after the records of all the feeds that have closed."""
-    began = time.monotonic()
     with connect(FEED_PORT) as connection:
         connection.sendall(data + b"SYNC\n")
         assert connection.recv(100) == b"OK\n"
-    return time.monotonic() - began
 
 
-def waits_of_new_feeds(count, interval):
+def waits_of_new_feeds(count, interval, clock=time.monotonic):
+    """Returns how far the clock moved while each waited for its OK."""
+    def feed(n):
+        began = clock()
+        feed_until_ok(f"IU S{n} 00 BHZ D\n".encode() + payload(n))
+        return clock() - began
+
     with concurrent.futures.ThreadPoolExecutor(count) as pool:
         waits = []
         for n in range(count):
-            waits.append(pool.submit(seconds_until_ok, f"IU S{n} 00 BHZ D\n".encode() + payload(n)))
+            waits.append(pool.submit(feed, n))
             time.sleep(interval)
         return [wait.result() for wait in waits]
 
@@ -71,7 +74,7 @@ def a_backfill_costs_no_live_record():
             for n in range(100):
                 time.sleep(0.05)
                 send_and_close(records_of_a([n]))
-        seconds_until_ok()
+        feed_until_ok()
         expect_fetch(0, range(100))
         expect_span("F", 0, 2_000_000)
 
@@ -82,9 +85,17 @@ def feeds_that_come_together_wait_for_a_flood_together():
         assert max(waits_of_new_feeds(50, interval=0)) < 5
 
 
+def no_feed_waits_for_more_of_a_flood_because_others_came_before_it():
+    """The sockets hold under 100,000 records. The rest of the bound is for this script's delays."""
+    for interval in [0, 0.01]:
+        with new_folder() as folder, server(folder), flood() as written:
+            assert max(waits_of_new_feeds(90, interval, written)) < 400_000
+
+
 CHECKS = [
     a_backfill_costs_no_live_record,
     feeds_that_come_together_wait_for_a_flood_together,
+    no_feed_waits_for_more_of_a_flood_because_others_came_before_it,
 ]
 
 if __name__ == "__main__":

@@ -1,18 +1,19 @@
 #!/usr/bin/env python3
 """Tries the built server, mostly on a slowed disk, with feeds that soon close their connections."""
 import contextlib
+import random
 import socket
 
-from floods import expect_span, seconds_until_ok, send_and_close
-from load import FEED_PORT, connect, payload, records_of_a, run
-from restart import expect_fetch, new_folder, server, skip_without_strace
+from floods import expect_span, feed_until_ok, flood, send_and_close
+from load import FEED_PORT, connect, expect_packets, payload, records_of_a, run, subscribe
+from restart import expect_fetch, file_limit, new_folder, server, skip_without_strace
 
 
 def a_slow_disk_turns_no_feed_away():
     with new_folder() as folder, server(folder, "--records 256", sync_ms=200):
         for n in range(4000):
             send_and_close(records_of_a([n]))
-        seconds_until_ok()
+        feed_until_ok()
         expect_span("A", 4000 - 256, 4000)
         expect_fetch(4000 - 256, range(4000 - 256, 4000))
 
@@ -37,8 +38,51 @@ def feeds_that_send_sync_and_close_take_no_place():
         assert replies_to(b"SYNC\n") == b"ERROR busy\n"
 
 
+def draw_a_crowd(draw, sending, stack):
+    """Opens 200 feeds without waiting for any, beside `sending` others. Returns how many records
+    should arrive, and for each feed that's left to read, the replies that it should get."""
+    count, expected = 0, []
+    for _ in range(200):
+        size, syncs = draw.choice([0, 1, 1, 1, 2, 40]), draw.choice([0, 1, 1, 3])
+        ending = draw.choices(["closes", "closes its side", "stays open"], [20, 10, 1])[0]
+        connection = stack.enter_context(connect(FEED_PORT))
+        connection.sendall(records_of_a(range(count, count + size)) + b"SYNC\n" * syncs)
+        is_busy = sending == 100
+        if not is_busy:
+            count += size
+
+        if ending == "closes":
+            connection.close()
+        elif ending == "stays open" and not is_busy:
+            sending += 1
+        else:
+            connection.shutdown(socket.SHUT_WR)
+            expected.append((connection, b"ERROR busy\n" if is_busy else b"OK\n" * syncs))
+    return count, expected
+
+
+def only_100_open_sending_sides_turn_a_feed_away_and_the_rest_arrive_in_order():
+    """Draws crowds of feeds, for each thing that could keep them waiting."""
+    settings = [(30, 0), (10, 0), (0, 0), (0, 1)]
+    for seed, (sync_ms, floods) in enumerate(settings * 3):
+        draw, quiet = random.Random(seed), [80, 96, 0][seed % 3]
+        options, files = f"--records {draw.choice([256, 100_000])}", draw.choice([700, 1000])
+        with contextlib.ExitStack() as stack:
+            folder = stack.enter_context(new_folder())
+            stack.enter_context(server(folder, options, sync_ms=sync_ms, preexec_fn=file_limit(files)))
+            packets = stack.enter_context(subscribe(["STATION A IU"]))
+            for _ in range(quiet):
+                stack.enter_context(connect(FEED_PORT))
+            with flood() if floods else contextlib.nullcontext():
+                count, expected = draw_a_crowd(draw, quiet + floods, stack)
+                expect_packets(packets, range(count))
+                for connection, replies in expected:
+                    assert connection.makefile("rb").read() == replies, seed
+
+
 skip_without_strace()
 run([
     a_slow_disk_turns_no_feed_away,
     feeds_that_send_sync_and_close_take_no_place,
+    only_100_open_sending_sides_turn_a_feed_away_and_the_rest_arrive_in_order,
 ])
