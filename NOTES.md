@@ -1,13 +1,7 @@
 # Notes
 
 ## Open questions
-- **Should a forgotten station that's fed again start its numbers afresh?** The ticket says that it's
-  taken as a new one is, but a new first number could be one that a client has already been sent, which
-  breaks rules 8 and 9. So it goes on from its old numbers, whatever `--first-sequence` says. The price
-  is that the folder keeps a name and a number for every station that it has ever forgotten.
-- **Should `--forget` also discard a station's buffered records?** The ticket doesn't say, and that
-  would break rule 10. So they stay until they're overwritten. A client that chooses the station still
-  gets them, and they count in `restored records=N`, though the station doesn't in `stations=M`.
+None.
 
 ## Rules that must always hold
 1. I get only records of the stations that I chose, and only those that my selectors let through.
@@ -32,6 +26,9 @@
 13. Once `forgot` has been logged, the station stays unlisted through a restart of any kind, until it's
     fed or generated again.
 14. Forgetting a station changes no other station's records, numbers or order.
+15. If my feed writes whole records and its connection ends normally, they all reach the buffer in
+    order, however busy the other feeds or slow the disk. The only exceptions are a shutdown, short
+    memory and the refusals that this file and README.md give.
 
 ## Other rules
 - All stations share the one buffer, so a busy station overwrites a quiet one's records. A client
@@ -47,6 +44,8 @@
   counting a size under 256 as 256 and one over 4,096 as 4,096.
 - A new folder logs `restored records=0 stations=0`. A start waits 1 s for a folder that's in use,
   since a server that was just killed may still have it.
+- A forgotten station's buffered records count in `restored records=N`. If it's fed again, it goes on
+  from its old numbers, whatever `--first-sequence` says.
 - A start forgets all of its `--forget` stations or none. One that's cut short may have forgotten them
   without logging it.
 - Damage to the payload of a record that's been overwritten or dropped is ignored. Its label is needed
@@ -75,10 +74,14 @@
   the server doesn't have gets the reply to INFO ID, on the channel ERR.
 - Whatever was written on one feed connection before another was opened goes into the buffer first,
   unless the first is still flooding (see the limits in README.md).
-  So new feeds start one at a time, each once the open ones have run out of input or sent 100,000
-  more records' worth. Records that are written on several open connections have no order among
-  them.
+  So new feeds start in order, each once the open ones have run out of input or sent 100,000
+  records' worth since it was accepted. Feeds that come together wait for those together, and none is
+  turned away for having waited. Records that are written on several open connections have no order
+  among them.
 - The feed's labels are in capitals. A record that's cut off by the end of its connection is dropped.
 - The limits are 10,000 stations that are listed or in a request, 64 selectors for a station, 255
-  bytes in a command, 64 in a label, 100 feed connections, and 60 s of silence in a handshake or inside
-  a record. A feed too many gets `ERROR busy`, and the others keep their places, however quiet they are.
+  bytes in a command, 64 in a label, 100 feeds that are sending, and 60 s of silence in a handshake or
+  inside a record.
+- A feed gets `ERROR busy` only if it comes while 100 others still have their sending sides open, and
+  that's logged. Those keep their places, however quiet they are. One that has closed its sending side
+  has no place, and still gets every `OK`.

@@ -5,25 +5,38 @@ import net
 import tasks
 import server/listener { Connection, EndReason }
 import ./buffer { Buffer }
-import ./feed_order { FeedOrder, Member }
+import ./feed_order { FeedOrder, Member, max_feeds }
 import ./label { Station, Stream }
 import ./receipts { Owed, Receipts }
 import ./ring { Record }
 import ./writer { Writer }
 
 const max_label_size = 64
-const max_feeds = 100
 
 // With the generator, the feeds can't add more in a turn than a client reads in one.
 claim writer.records_per_turn_of_all + max_feeds + 1 <= buffer.batch_size
 
-pub const options: listener.Options = listener.Options {
-  max_connections: max_feeds,
+// Feeds have a line of their own, and the listener must turn none away for having waited.
+const base_options: listener.Options = listener.Options {
   evict_when_full: :never,
+  accept_queue_timeout: forever,
+  queues_new_callers: false,
+  files_per_connection: 0,
   idle_timeout: forever,  // A sensor may be quiet for days.
   read_timeout: 60s,
   shutdown_timeout: 4s,
   limits: tasks.Limits { cpu: :per_slice(10s), memory: 1 << 20 },
+}
+
+// Returns how many connections to hold, counting those in line and those that wait for the disk.
+// They come out of what the process has room for, of which a listener can get no more than half.
+pub fn count_slots() -> Int {
+  room = base_options.effective_max_connections()
+  min(max_feeds + room.ceil_div(16), room / 2)
+}
+
+pub fn options(slots: Int) -> listener.Options {
+  listener.Options { ..base_options, max_connections: slots }
 }
 
 fn parse_label(line: [u8]) -> (Station, Stream)? {
@@ -73,23 +86,28 @@ pub fn serve(edit connection: Connection) {
   }
 }
 
-// Takes all of a feed's input, and returns once its SYNC lines have been answered.
+// Takes all of a feed's input, and returns once its SYNC lines have been answered. The feed gives
+// up its place as soon as its input has ended.
 fn take_input(edit connection: Connection) -> Ending {
   member = FeedOrder.join()
+  if not member.wait_for_turn() { return :failed(:draining) }
+  if not FeedOrder.is_sending(member.id) { return :refused("busy") }
+
   ending = Ending.refused(take_records(edit connection, member)) catch e { :failed(e) }
-  wait_for_buffer(member)
+  successor = FeedOrder.first_in_line()
   _ = take member
+  wait_for_buffer(successor)
   receipts.finish()
   ending
 }
 
-// A program may take the end of its connection to mean that its records are in the buffer. But if
-// another feed connects, this one gives up its place, or a slow disk would let them use up all 100.
-fn wait_for_buffer(member: Member) {
+// A program may take the end of its connection to mean that its records are in the buffer. But once
+// the next feed connects, this one stops waiting, or a slow disk would let them use up the slots.
+fn wait_for_buffer(successor: Int) {
   position = Buffer.taken_position()
   _ = tasks.cancel_when(
     () => buffer.wait_for(position),
-    () => _ = feed_order.changed.wait_until(forever, () => FeedOrder.is_awaited(member.id)),
+    () => _ = feed_order.changed.wait_until(forever, () => FeedOrder.has_joined(successor)),
   )
 }
 
@@ -159,10 +177,7 @@ fn refuse(edit connection: Connection, reason: Str) {
 
 pub fn send_goodbye(socket: net.Conn, reason: EndReason) {
   match reason {
-    :full => {
-      FeedOrder.forget_newcomer()
-      _ = Net.write(socket, "ERROR busy\n")
-    }
+    :full => FeedOrder.forget_newcomer()  // Memory is short.
     :too_long => {
       Log.line("closed a feed: its label is too long")
       _ = Net.write(socket, "ERROR bad label\n")

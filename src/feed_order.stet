@@ -1,9 +1,13 @@
 // Keeps a new feed from overtaking what was written on the others before it connected. A program's
 // write returns once its records are in the socket, so the next program may well connect before
-// the server has read them. New feeds start one at a time, each once the others have caught up.
+// the server has read them. New feeds wait in line, and each starts once the others have caught up
+// with the moment when it joined. So those that come together also wait together.
 import net
 import tasks
 import ./ring
+
+// How many feeds may be sending at once.
+pub const max_feeds = 100
 
 // A connection's sockets hold fewer bytes than this. So a feed that never runs out of input counts
 // as caught up once this many have been read, in records or in SYNC lines.
@@ -11,49 +15,75 @@ const max_backlog = 100_000 * ring.record_size
 
 pub const changed = tasks.Notify.new()
 
+// The line may be long, so each feed in it is woken by a key that's derived from this one.
+const turn_came = tasks.Notify.new()
+
 pub shared port FeedOrder = Feeds {
+  has_room,
   announce,
   has_newcomer,
   join,
   forget_newcomer,
   leave,
+  first_in_line,
+  has_joined,
+  is_sending,
   is_awaited,
   count_input,
   catch_up,
-  is_clear,
 }
 
+// A feed that's in line or sending. The ids count up in the order of connecting.
 pub unique type Member { pub readonly id: Int } cleanup FeedOrder.leave(id)
 
 pub type Feeds {
-  next_id: Int = 0,
-  open: Set<Int> = Set(),
+  // Some of these may have been closed.
+  sockets: List<net.ConnId> = [],
   // A newcomer has been accepted, but the listener has neither started it nor turned it away.
   is_admitting: Bool = false,
-  // The feeds that the newcomer is waiting for, and how many more bytes each may send first.
-  awaited: Map<Int, Int> = Map(),
+  next_id: Int = 0,
+  line: Deque<Int> = Deque(),
+  // The feeds that have had their turn, and whose input hasn't ended.
+  senders: Map<Int, Sender> = Map(),
 }
+
+// It no longer holds up the feeds up to `cleared`, and has marks for the later ones.
+type Sender { cleared: Int, bytes_read: Int = 0, marks: Deque<Mark> = Deque() }
+
+// A sender clears the feeds up to `id` once this many of its bytes have been read.
+type Mark { id: Int, bytes_read: Int }
 
 pub fn Feeds.new() -> Feeds { Feeds {} }
 
-// Accepts the next feed for the listener, which may start its connections in any order.
-pub fn accept(socket: net.Conn) -> Net.accept {
+// Accepts the next feed for the listener, which may start its connections in any order. It would
+// turn away any beyond its `slots`, so those are left to wait in the system's queue.
+pub fn accept(socket: net.Conn, slots: Int) -> Net.accept {
   // This has a limit because the listener may drop a connection without saying so.
   _ = changed.wait_until(10s, () => not FeedOrder.has_newcomer())
 
-  accepted = Net.accept(socket)
-  if accepted is :ok(_) {
-    FeedOrder.announce()
-    _ = changed.wait_until(forever, () => FeedOrder.is_clear())
+  // Nor does it say when it closes one, which may be seconds after the feed has been served.
+  while not FeedOrder.has_room(slots) {
+    if tasks.sleep(10ms) is not :woke { return :canceled }
   }
 
+  accepted = Net.accept(socket)
+  if accepted is :ok(newcomer) { FeedOrder.announce(newcomer.id()) }
   accepted
 }
 
-pub fn Feeds.announce(edit self) {
+// Waits until the feed is out of the line. Returns false if it's canceled.
+pub fn Member.wait_for_turn(self) -> Bool {
+  turn_came.derive(@id).wait_until(forever, () => FeedOrder.first_in_line() > @id)
+}
+
+pub fn Feeds.has_room(edit self, slots: Int) -> Bool {
+  if @sockets.size >= slots { @sockets.retain(socket => Net.is_open(socket)) }
+  @sockets.size < slots
+}
+
+pub fn Feeds.announce(edit self, socket: net.ConnId) {
+  @sockets.push(socket)
   @is_admitting = true
-  for id in @open { @awaited[id] = max_backlog }
-  changed.wake_all()
 }
 
 pub fn Feeds.has_newcomer(self) -> Bool { @is_admitting }
@@ -61,8 +91,10 @@ pub fn Feeds.has_newcomer(self) -> Bool { @is_admitting }
 pub fn Feeds.join(edit self) -> Member {
   id = @next_id
   @next_id += 1
-  @open.add(id)
+  @line.push_back(id)
+  for _, edit sender in @senders { sender.mark(id) }
   @forget_newcomer()
+  @advance()
   Member { id }
 }
 
@@ -72,20 +104,59 @@ pub fn Feeds.forget_newcomer(edit self) {
 }
 
 pub fn Feeds.leave(edit self, id: Int) {
-  @open.swap_remove(id)
-  @catch_up(id)
+  if id >= @first_in_line() { @line.retain(waiting => waiting != id) }
+  @senders.swap_remove(id)
+  @advance()
 }
 
-pub fn Feeds.is_awaited(self, id: Int) -> Bool { @awaited.has(id) }
+// If the line is empty, this is the next feed to join.
+pub fn Feeds.first_in_line(self) -> Int { @line.first() else @next_id }
+
+pub fn Feeds.has_joined(self, id: Int) -> Bool { id < @next_id }
+
+pub fn Feeds.is_sending(self, id: Int) -> Bool { @senders.has(id) }
+
+pub fn Feeds.is_awaited(self, id: Int) -> Bool {
+  @senders.get(id) is some(sender) and not sender.marks.is_empty()
+}
 
 pub fn Feeds.count_input(edit self, id: Int, size: Int) {
-  edit remaining = @awaited.get(id) else return
-  remaining -= size
-  if remaining <= 0 { @catch_up(id) }
+  edit sender = @senders.get(id) else return
+  sender.bytes_read += size
+  if sender.pass_marks(sender.bytes_read) { @advance() }
 }
 
 pub fn Feeds.catch_up(edit self, id: Int) {
-  if @awaited.swap_remove(id) is not none and @is_clear() { changed.wake_all() }
+  edit sender = @senders.get(id) else return
+  if sender.pass_marks(Int.max_value()) { @advance() }
 }
 
-pub fn Feeds.is_clear(self) -> Bool { @awaited.is_empty() }
+// Gives their turns to the feeds that every sender has cleared. Each of those senders was still
+// sending after the feed came, so if they have all the places, it's a feed too many.
+fn Feeds.advance(edit self) {
+  while @line.first() is some(id) and @senders.all((_, sender) => sender.cleared >= id) {
+    _ = @line.pop_front()
+    if @senders.size < max_feeds {
+      var sender = Sender { cleared: id }
+      if @line.last() is some(last) { sender.mark(last) }
+      @senders[id] = sender
+    }
+
+    turn_came.derive(id).wake_all()
+  }
+}
+
+fn Sender.mark(edit self, id: Int) {
+  @marks.push_back(Mark { id, bytes_read: @bytes_read + max_backlog })
+}
+
+// Passes the marks that are within `bytes_read`. Returns false if there are none.
+fn Sender.pass_marks(edit self, bytes_read: Int) -> Bool {
+  before = @cleared
+  while @marks.first() is some(mark) and mark.bytes_read <= bytes_read {
+    @cleared = mark.id
+    _ = @marks.pop_front()
+  }
+
+  @cleared > before
+}

@@ -110,10 +110,11 @@ fn serve_feed(feed_port: net.Port) {
 
   port = LocalPort.of_conn(socket) else panic("a listening socket has a port")
   Console.line("taking records on 127.0.0.1:{port}")
+  slots = feed.count_slots()
   listener.serve_on(
     socket,
-    feed.options,
-    () => feed_order.accept(socket),
+    feed.options(slots),
+    () => feed_order.accept(socket, slots),
     connection => feed.serve(edit connection),
     feed.send_goodbye,
   )
