@@ -782,6 +782,20 @@ test "a write that fails ends the server, which comes back as after a kill" {
   })
 }
 
+test "once the newest segment has been cut, no SYNC is answered, even for records saved before" {
+  with_server("--data D --first-sequence 0", () => {
+    feed_records("IU ANMO 00 BHZ D", [1, 2])
+    expect subscribe("a", "STATION ANMO IU") == []
+    name = "D/tremor.0000000000.segment"
+    stored = scenarios.read_file_bytes(name) else panic("no segment")
+    scenarios.write_file(name, stored[..600])
+
+    since = checkpoint()
+    expect not feed_and_sync("feed", List.filled(each(0, 1), 3)) and receive("a") == []
+    expect since.exit_codes() == [1] and since.was_logged(name)
+  })
+}
+
 test "a start on a damaged folder names the file, and exits with 1" {
   with_server("--data D", () => {
     feed_records("IU ANMO 00 BHZ D", [1, 2, 3])

@@ -74,6 +74,10 @@ def refusal(folder, options="", port=PORT):
     return result.stderr
 
 
+def contents(folder):
+    return {file.name: file.read_bytes() for file in folder.iterdir()}
+
+
 def feed_and_sync(numbers):
     with connect(FEED_PORT) as connection:
         for at in range(0, len(numbers), 10_000):
@@ -140,9 +144,9 @@ def a_changed_byte_is_refused_and_nothing_is_changed():
         stored[stored.index(payload(9)) + 100] ^= 1
         file.write_bytes(stored)
 
-        before = {file: file.read_bytes() for file in folder.iterdir()}
+        before = contents(folder)
         assert file.name in refusal(folder)
-        assert {file: file.read_bytes() for file in folder.iterdir()} == before
+        assert contents(folder) == before
 
 
 @contextlib.contextmanager
