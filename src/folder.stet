@@ -163,6 +163,12 @@ fn tidy(path: Path, manifest: Manifest, segments: [Size], last_segment_size: Siz
 pub fn Folder.append(edit self, entries: [Entry]) {
   require entries.size <= @manifest.room()
 
+  // Nothing is changed by way of the path, which may have come to lead to another folder.
+  claim never uses files except [
+    files.read, io.Folder.open_to_write, io.Folder.sync, io.Folder.save, io.Folder.remove,
+    io.File.write_at_yielding, io.File.sync,
+  ]
+
   // The manifest never counts a record that isn't on the disk, nor one whose segment is gone.
   claim before io.File.sync(_) { io.File.write_at_yielding returned _ }
   claim before save_manifest(_, _) { io.File.sync returned _ }

@@ -127,6 +127,45 @@ test "a manifest that's from before the last two segments is refused" {
   expect open_small(none) fails Refusal.damaged("d/tremor.manifest")
 }
 
+type Harm = cut(by: u16) | lengthen | remove | move_away | swap
+
+fn files_in(folder: Path) -> List<(Text, List<u8>)> {
+  io.list_names(folder).map(name => (copy name, io.read("{folder}/{name}")))
+}
+
+test "whatever befalls the newest segment or the path, what's then saved comes back" (
+  before: Few,
+  harm: Harm,
+) {
+  run(20, each(before + 1, 8))
+  io.rename("d", "other")
+  others = files_in("other")
+  var folder = open_small(20).0, saved = 0, own: Path = "d", other: Path = "other"
+  folder.fill(before + 1, edit saved)
+
+  newest = "d/{segment_name(before / 3)}"
+  match harm {
+    :cut(by) => Fs.files[newest].truncate(max(Fs.files[newest].size - 1 - by, 0))
+    :lengthen => Fs.files[newest].push(0)
+    :remove => _ = Fs.files.swap_remove(newest)
+    :move_away | :swap => {
+      io.rename("d", "own")
+      own = "own"
+      if harm is :swap {
+        io.rename("other", "d")
+        other = "d"
+      }
+    }
+  }
+
+  folder.fill(before + 5, edit saved) catch _ {}
+  _ = take folder
+  expect files_in(other) == others
+  if saved > before + 1 {
+    expect open(own, none, 0).1.ring.entries.map(found => found) == entries(0, saved)
+  }
+}
+
 test "other files are left alone" {
   others = [
     "notes", "7", "tremor.7.segment", "tremor.0000000000.segment.old", "tremor.-000000001.segment",

@@ -2,15 +2,17 @@
 """Changes the data folder under the built server while it runs."""
 import contextlib
 import os
+import time
 
 from load import FEED_PORT, connect, expect_packets, feed, records_of_a, run, subscribe
-from restart import contents, feed_and_sync, new_folder, server
+from restart import contents, feed_and_sync, new_folder, server, skip_without_strace, slow_disk
 
 
-def expect_no_ok(process, data):
+def expect_no_ok(process, data, meanwhile=lambda: None):
     """Feeds `data` and a SYNC, which should end the server."""
     with connect(FEED_PORT) as connection, contextlib.suppress(ConnectionError):
         connection.sendall(data + b"SYNC\n")
+        meanwhile()
         assert connection.recv(100) == b""
     assert process.wait(10) == 1
 
@@ -53,7 +55,24 @@ def a_folder_that_takes_the_place_of_a_running_servers_is_left_alone():
                 assert "restored records=10 stations=1" in process.log
 
 
+def a_cut_in_the_middle_of_a_save_is_noticed():
+    """One that comes just before the write leaves a hole, in a file of the right length."""
+    def cut():
+        time.sleep(0.15)
+        os.truncate(folder / "tremor.0000000000.segment", 3000)
+
+    for call, count in [("pwrite64", 20), ("fsync", 20), ("fsync", 4096)]:
+        with new_folder() as folder:
+            with server(folder):
+                feed_and_sync(range(count))
+            with server(folder, stop=None, disk=slow_disk(500, call)) as process:
+                expect_no_ok(process, records_of_a([count]), cut)
+            assert "tremor.0000000000.segment" in process.log
+
+
+skip_without_strace()
 run([
     nothing_is_acknowledged_or_sent_after_the_newest_segment_is_cut,
     a_folder_that_takes_the_place_of_a_running_servers_is_left_alone,
+    a_cut_in_the_middle_of_a_save_is_noticed,
 ])

@@ -26,10 +26,10 @@ def new_folder():
         yield pathlib.Path(parent, "not", "made")
 
 
-def slow_disk(sync_ms):
-    """Returns what to put before a command so that each of its syncs takes that long."""
-    delay = f"-e trace=fsync -e inject=fsync:delay_enter={sync_ms * 1000}"
-    return f"strace -D -f --seccomp-bpf -o /dev/null {delay}".split() if sync_ms else []
+def slow_disk(ms, call="fsync"):
+    """Returns what to put before a command so that it's held up that long before each such call."""
+    delay = f"-e trace={call} -e inject={call}:delay_enter={ms * 1000}"
+    return f"strace -D -f --seccomp-bpf -o /dev/null {delay}".split() if ms else []
 
 
 def skip_without_strace():
@@ -48,11 +48,11 @@ def command(folder, options="", port=PORT):
 
 
 @contextlib.contextmanager
-def server(folder, options="", stop=signal.SIGTERM, gaps=0, port=PORT, sync_ms=0, **settings):
+def server(folder, options="", stop=signal.SIGTERM, gaps=0, port=PORT, disk=(), **settings):
     """The process's `log` has its lines so far, and all of them once it has been stopped."""
     with tempfile.TemporaryFile("w+") as log:
         process = subprocess.Popen(
-            slow_disk(sync_ms) + command(folder, options, port),
+            [*disk, *command(folder, options, port)],
             stdout=subprocess.PIPE, stderr=log, **settings)
         try:
             assert process.stdout.readline() and process.stdout.readline(), "it didn't start"

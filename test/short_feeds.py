@@ -6,11 +6,11 @@ import socket
 
 from floods import expect_span, feed_until_ok, flood, send_and_close
 from load import FEED_PORT, connect, expect_packets, payload, records_of_a, run, subscribe
-from restart import expect_fetch, file_limit, new_folder, server, skip_without_strace
+from restart import expect_fetch, file_limit, new_folder, server, skip_without_strace, slow_disk
 
 
 def a_slow_disk_turns_no_feed_away():
-    with new_folder() as folder, server(folder, "--records 256", sync_ms=200):
+    with new_folder() as folder, server(folder, "--records 256", disk=slow_disk(200)):
         for n in range(4000):
             send_and_close(records_of_a([n]))
         feed_until_ok()
@@ -27,7 +27,7 @@ def replies_to(data):
 
 
 def feeds_that_send_sync_and_close_take_no_place():
-    with new_folder() as folder, server(folder, sync_ms=30), contextlib.ExitStack() as stack:
+    with new_folder() as folder, server(folder, disk=slow_disk(30)), contextlib.ExitStack() as stack:
         for n in range(1000):
             send_and_close(records_of_a([n]) + b"SYNC\n")
         assert replies_to(b"IU B 00 BHZ D\n" + payload(0) + b"SYNC\n") == b"OK\n"
@@ -69,7 +69,8 @@ def only_100_open_sending_sides_turn_a_feed_away_and_the_rest_arrive_in_order():
         options, files = f"--records {draw.choice([256, 100_000])}", draw.choice([700, 1000])
         with contextlib.ExitStack() as stack:
             folder = stack.enter_context(new_folder())
-            stack.enter_context(server(folder, options, sync_ms=sync_ms, preexec_fn=file_limit(files)))
+            stack.enter_context(
+                server(folder, options, disk=slow_disk(sync_ms), preexec_fn=file_limit(files)))
             packets = stack.enter_context(subscribe(["STATION A IU"]))
             for _ in range(quiet):
                 stack.enter_context(connect(FEED_PORT))
