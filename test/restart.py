@@ -238,6 +238,21 @@ def a_folder_that_cannot_be_made_is_refused():
         assert folder.parent.name in refusal(folder)
 
 
+def every_spelling_of_a_folder_means_that_folder():
+    for ending in ["/.", "/", "/./", "/./.", "//."]:
+        with new_folder() as folder:
+            with server(f"{folder}{ending}") as process:
+                assert "restored records=0 stations=0" in process.log
+            with server(folder):
+                feed_and_sync(range(3))
+            with server(f"{folder}{ending}") as process:
+                assert "restored records=3 stations=1" in process.log
+                assert "in use by another server" in refusal(folder, port=PORT + 2)
+                feed_and_sync([3])
+            with server(".", cwd=folder):
+                expect_fetch(0, range(4))
+
+
 def a_write_that_fails_ends_the_server():
     def limit_files():
         resource.setrlimit(resource.RLIMIT_FSIZE, (100_000, 100_000))
@@ -303,6 +318,7 @@ CHECKS = [
     a_forgotten_station_frees_its_place,
     the_most_stations_are_forgotten_at_once_again_and_again,
     a_folder_that_cannot_be_made_is_refused,
+    every_spelling_of_a_folder_means_that_folder,
     a_write_that_fails_ends_the_server,
     a_rush_of_connections_that_uses_up_the_files_does_not_end_the_server,
     a_feed_that_asks_for_every_record_to_be_acknowledged_is_not_slowed,
