@@ -44,6 +44,8 @@ None.
   counting a size under 256 as 256 and one over 4,096 as 4,096.
 - A new folder logs `restored records=0 stations=0`. A start waits 1 s for a folder that's in use,
   since a server that was just killed may still have it.
+- `--data` may be a link, or end in `/` or `/.`. The server follows no link inside the folder, so a
+  start refuses a manifest or a needed segment that is one, and names it.
 - A forgotten station's buffered records count in `restored records=N`. If it's fed again, it goes on
   from its old numbers, whatever `--first-sequence` says.
 - A start forgets all of its `--forget` stations or none. One that's cut short may have forgotten them

@@ -32,7 +32,7 @@ pub Refusal is Shown {
 }
 
 pub type Folder {
-  path: Path,
+  directory: io.Folder,  // This stays the same folder, wherever its path comes to lead.
   lock: io.Lock,
   pub readonly manifest: Manifest,
   header: Header,           // what a segment would begin with now
@@ -65,7 +65,13 @@ pub fn open(
 
   claim before tidy { save_manifest returned _ }
   claim if succeeds { save_manifest returned _ }
-  claim never uses files except [io.make_folders, io.lock, read_contents, save_manifest, tidy]
+  claim never uses files except [
+    io.Folder.open_or_create,
+    io.Folder.lock,
+    read_contents,
+    save_manifest,
+    tidy,
+  ]
 
   // A station is only reported as forgotten if the saved manifest says so.
   claim if succeeds {
@@ -74,25 +80,28 @@ pub fn open(
     }
   }
 
-  io.make_folders(path)
-  lock = io.lock("{path}/", lock_wait) catch io.Error { reason: :busy, .. } {
+  directory = io.Folder.open_or_create(path)
+  lock = directory.lock(lock_wait) catch io.Error { reason: :busy, .. } {
     fail Refusal.in_use(path.display())
   }
 
   Contents { restored, manifest, segments, last_segment_size } =
-    read_contents(path, capacity, first_number, forget, segment_size)
+    read_contents(directory, capacity, first_number, forget, segment_size)
 
   // Even with no change, since the last run may have been killed before its manifest was durable.
-  save_manifest(path, manifest)
-  tidy(path, manifest, segments, last_segment_size)
+  save_manifest(directory, manifest)
+  tidy(directory, manifest, segments, last_segment_size)
 
   next_numbers =
     Map.of_pairs(restored.ring.listed.map(station => (station, restored.ring.span(station).next)))
-  (Folder { path, lock, manifest, header: Header { next_numbers }, last_segment_size }, restored)
+  (
+    Folder { directory, lock, manifest, header: Header { next_numbers }, last_segment_size },
+    restored,
+  )
 }
 
 fn read_contents(
-  path: Path,
+  directory: io.Folder,
   capacity: Capacity?,
   first_number: Sequence,
   forget: Set<Station>,
@@ -105,11 +114,11 @@ fn read_contents(
     }
   }
 
-  names = io.list_names(path)
+  names = directory.list_names()
   segments = names.filter_map(name => parse_segment_name(name))
-  manifest_path: Path = "{path}/{manifest_name}"
   var manifest = if names.has(manifest_name) or not segments.is_empty() {
-    parse_manifest(read_needed(manifest_path)) else fail Refusal.damaged(manifest_path.display())
+    parse_manifest(read_needed(directory, manifest_name))
+      else fail Refusal.damaged(directory.name_of(manifest_name))
   } else {
     Manifest {
       folder_id: u32(Random.below(1 << 32)),
@@ -120,7 +129,7 @@ fn read_contents(
 
   // An unfinished write reaches no further than the segment that was being filled.
   if segments.any(index => index > manifest.segment_of(manifest.next)) {
-    fail Refusal.damaged(manifest_path.display())
+    fail Refusal.damaged(directory.name_of(manifest_name))
   }
 
   count = manifest.count()
@@ -133,9 +142,13 @@ fn read_contents(
   }
 
   for index in manifest.first_segment()..manifest.segments_end() {
-    file = segment_path(path, index)
-    last_segment_size = segment.restore(manifest, index, read_needed(file), edit buffered)
-      else fail Refusal.damaged(file.display())
+    name = segment_name(index)
+    last_segment_size = segment.restore(
+      manifest,
+      index,
+      read_needed(directory, name),
+      edit buffered,
+    ) else fail Refusal.damaged(directory.name_of(name))
   }
 
   forgot = manifest.forget(edit buffered, forget)
@@ -143,18 +156,20 @@ fn read_contents(
   Contents { restored, manifest, segments, last_segment_size }
 }
 
-fn read_needed(file: Path) -> List<u8> {
-  io.read(file) catch io.Error { reason: :missing, .. } { fail Refusal.missing(file.display()) }
+fn read_needed(directory: io.Folder, name: Str) -> List<u8> {
+  directory.read(name) catch io.Error { reason: :missing, .. } {
+    fail Refusal.missing(directory.name_of(name))
+  }
 }
 
 // Removes the segments that aren't needed, and what an unfinished write has left. After a failed
 // sync, writing over that might not reach the disk.
-fn tidy(path: Path, manifest: Manifest, segments: [Size], last_segment_size: Size) {
+fn tidy(directory: io.Folder, manifest: Manifest, segments: [Size], last_segment_size: Size) {
   for index in segments {
     if index < manifest.first_segment() or index >= manifest.segments_end() {
-      remove_segment(path, index)
+      remove_segment(directory, index)
     } else if index == manifest.segment_of(manifest.next) {
-      io.open_to_write(segment_path(path, index), create: false).resize(last_segment_size)
+      directory.open_to_write(segment_name(index), create: false).resize(last_segment_size)
     }
   }
 }
@@ -165,8 +180,13 @@ pub fn Folder.append(edit self, entries: [Entry]) {
 
   // Nothing is changed by way of the path, which may have come to lead to another folder.
   claim never uses files except [
-    files.read, io.Folder.open_to_write, io.Folder.sync, io.Folder.save, io.Folder.remove,
-    io.File.write_at_yielding, io.File.sync,
+    files.read,
+    io.Folder.open_to_write,
+    io.Folder.sync,
+    io.Folder.save,
+    io.Folder.remove,
+    io.File.write_at_yielding,
+    io.File.sync,
   ]
 
   // The manifest never counts a record that isn't on the disk, nor one whose segment is gone.
@@ -183,17 +203,20 @@ pub fn Folder.append(edit self, entries: [Entry]) {
   is_new = @manifest.is_between_segments()
   at = if is_new { 0 } else { @last_segment_size }
   added = segment.encode(@manifest, edit @header, entries)
-  path = segment_path(@path, @manifest.segment_of(@manifest.next))
-  file = when_a_file_is_free(() => io.open_to_write(path, create: is_new))
+  name = segment_name(@manifest.segment_of(@manifest.next))
+  file = when_a_file_is_free(() => @directory.open_to_write(name, create: is_new, durable: false))
+
+  // Opening the file would sync its name without letting the other tasks run.
+  if is_new { when_a_file_is_free(() => @directory.sync()) }
   file.write_at_yielding(at, added)
   file.sync()
   @last_segment_size = at + added.size
 
   first_segment = @manifest.first_segment()
   @manifest.extend(entries.size)
-  when_a_file_is_free(() => save_manifest(@path, @manifest))
+  when_a_file_is_free(() => save_manifest(@directory, @manifest))
   for index in first_segment..@manifest.first_segment() {
-    when_a_file_is_free(() => remove_segment(@path, index))
+    when_a_file_is_free(() => remove_segment(@directory, index))
   }
 }
 
@@ -208,12 +231,12 @@ inline fn when_a_file_is_free<T: Any>(attempt: fn() -> T fails io.Error) -> T {
   }
 }
 
-fn save_manifest(path: Path, manifest: Manifest) {
-  claim if succeeds { io.save(durable: true) returned _ }
+fn save_manifest(directory: io.Folder, manifest: Manifest) {
+  claim if succeeds { io.Folder.save(durable: true) returned _ }
 
   var out = List<u8>()
   frame.put(edit out, 0, bytes.encode(manifest))
-  io.save("{path}/{manifest_name}", out)
+  directory.save(manifest_name, out)
 }
 
 fn parse_manifest(input: [u8]) -> Manifest? {
@@ -222,9 +245,9 @@ fn parse_manifest(input: [u8]) -> Manifest? {
 }
 
 // If a power cut brings it back, the next start removes it.
-fn remove_segment(path: Path, index: Size) { io.remove(segment_path(path, index), durable: false) }
-
-fn segment_path(path: Path, index: Size) -> Path { "{path}/{segment_name(index)}" }
+fn remove_segment(directory: io.Folder, index: Size) {
+  directory.remove(segment_name(index), durable: false)
+}
 
 fn segment_name(index: Size) -> Text { "tremor.{index.zero_pad(10)}.segment" }
 
