@@ -1,7 +1,9 @@
 # Notes
 
 ## Open questions
-None.
+- Should an idle server stop sending the records that it saved before its segment was cut or its folder
+  swapped? As built, it notices at the next record or SYNC, as it does for a removed segment. Until
+  then a client can still fetch those records from memory, which may be their only copy.
 
 ## Rules that must always hold
 1. I get only records of the stations that I chose, and only those that my selectors let through.
@@ -29,6 +31,8 @@ None.
 15. If my feed writes whole records and its connection ends normally, they all reach the buffer in
     order, however busy the other feeds or slow the disk. The only exceptions are a shutdown, short
     memory and the refusals that this file and README.md give.
+16. Once its newest segment has been cut or its folder swapped, a server says `OK` for no further
+    record that a restart would lose, and never writes in the other folder.
 
 ## Other rules
 - All stations share the one buffer, so a busy station overwrites a quiet one's records. A client

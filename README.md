@@ -55,6 +55,11 @@ The server logs why and exits with 1 if the folder can't be made or written, if 
 or if a write fails. It does the same if something that it needs is damaged or missing, and then it
 names the file and changes nothing.
 
+Leave the folder alone while the server runs. Before and after each save, and for a `SYNC` with nothing
+to save, the server checks that the newest segment has the length that it left, and that `DIR` still
+leads to its own folder. If not, it logs which file or folder has changed and exits with 1, without
+acknowledging or sending what it was saving. It never writes in a folder that has taken its own's place.
+
 **To forget a retired or mistyped station,** start once with `--forget IU_AMNO`. The server logs
 `forgot IU_AMNO`, or else `no station IU_AMNO to forget`. From then on, through any restart, CAT and
 INFO STATIONS don't list it, and it counts neither in `stations=M` nor toward the limit of 10,000.
@@ -74,6 +79,13 @@ drop all its records gets past it, and keeps every station's numbers.
   replaced by an older copy from the same segment, up to 4,096 records after it are taken for an
   unfinished write and discarded, and their numbers are used again. Nor can the server tell an older
   copy of the whole folder, or one that has lost all its files.
+- **Changes under a running server that go unnoticed.** It goes on saying `OK` if an older segment is
+  changed, cut or removed, or if the newest is changed or replaced and keeps its length. The next start
+  refuses the folder if it needs what was damaged. A changed or removed manifest is written over by the
+  next save, and is only refused if the server stops before that. Another folder's files that are moved
+  into this one are taken for the server's own, if the newest segment's name and length match. And a
+  cut or a swap isn't noticed until the next record or `SYNC`, so until then clients can still get the
+  records that were saved before it, and a shutdown says nothing of it.
 - **The disk** has to keep what it has synced through a power cut, and to rename files atomically,
   which FAT doesn't. On a network disk, the lock may keep out only this machine's servers.
 - **Very many forgotten stations.** Their numbers are in the manifest, which is written with each batch

@@ -11,8 +11,9 @@ pub const batch_size = 256
 pub const record_added = tasks.Notify.new()
 
 // These are for the backlog.
-pub const record_taken = tasks.Notify.new()
+pub const saver_needed = tasks.Notify.new()
 pub const record_saved = tasks.Notify.new()
+const folder_checked = tasks.Notify.new()
 
 pub shared port Buffer = SharedRing {
   add,
@@ -28,6 +29,10 @@ pub shared port Buffer = SharedRing {
   mark_saved,
   has_saved,
   release,
+  ask_for_check,
+  due_check,
+  mark_checked,
+  is_checked,
 }
 
 // Waits until the buffer has had every record before `position`. Returns false if it's canceled.
@@ -39,8 +44,18 @@ pub fn wait_for(position: Int) -> Bool {
   record_added.wait_until(forever, () => Buffer.next_position() >= position)
 }
 
+// Waits until the folder has passed a check from `ask_for_check`. Returns false if it's canceled.
+pub fn wait_for_check(check: Int) -> Bool {
+  folder_checked.wait_until(forever, () => Buffer.is_checked(check))
+}
+
 // With a data folder, records go through the backlog, which clients never see.
-pub type SharedRing { ring: Ring, backlog: Backlog? = none }
+pub type SharedRing {
+  ring: Ring,
+  backlog: Backlog? = none,
+  checks_asked: Int = 0,
+  checks_passed: Int = 0,
+}
   claim if @backlog is some(backlog) { backlog.follows(@ring) }
 
 pub fn SharedRing.new(take ring: Ring, is_saving: Bool) -> SharedRing {
@@ -55,7 +70,7 @@ pub fn SharedRing.add(edit self, take record: Record) -> Bool {
 
   if edit @backlog is some(backlog) {
     is_taken = backlog.add(record)
-    record_taken.wake_all()
+    saver_needed.wake_all()
     return is_taken
   }
 
@@ -117,3 +132,25 @@ pub fn SharedRing.release(edit self) -> Bool {
   if is_released { record_added.wake_all() }
   is_released
 }
+
+// Has the saver check the folder, unless it's saving records, which ends with a check anyway.
+// Returns the number of the check to wait for.
+pub fn SharedRing.ask_for_check(edit self) -> Int {
+  if @backlog is some(backlog) and not backlog.has_unsaved() {
+    @checks_asked += 1
+    saver_needed.wake_all()
+  }
+
+  @checks_asked
+}
+
+pub fn SharedRing.due_check(self) -> Int? {
+  if @is_checked(@checks_asked) { none } else { @checks_asked }
+}
+
+pub fn SharedRing.mark_checked(edit self, check: Int) {
+  @checks_passed = check
+  folder_checked.wake_all()
+}
+
+pub fn SharedRing.is_checked(self, check: Int) -> Bool { check <= @checks_passed }

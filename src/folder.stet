@@ -19,20 +19,28 @@ const usual_segment_size = 4096
 // A server that was just killed may not have let go of the folder yet.
 const lock_wait = 1s
 
-pub type Refusal = in_use(folder: Text) | damaged(file: Text) | missing(file: Text)
+pub type Refusal =
+  | in_use(folder: Text)
+  | moved(folder: Text)
+  | damaged(file: Text)
+  | missing(file: Text)
+  | resized(file: Text)
 
 pub Refusal is Shown {
   fn text(self) -> LogLine {
     match self {
       :in_use(folder) => "{folder} is in use by another server"
+      :moved(folder) => "{folder} no longer leads to this server's folder"
       :damaged(file) => "{file} is damaged"
       :missing(file) => "{file} is missing"
+      :resized(file) => "{file} has been cut or lengthened"
     }
   }
 }
 
 pub type Folder {
-  directory: io.Folder,  // This stays the same folder, wherever its path comes to lead.
+  path: Path,
+  directory: io.Folder,  // This stays the same folder, wherever the path comes to lead.
   lock: io.Lock,
   pub readonly manifest: Manifest,
   header: Header,           // what a segment would begin with now
@@ -95,7 +103,7 @@ pub fn open(
   next_numbers =
     Map.of_pairs(restored.ring.listed.map(station => (station, restored.ring.span(station).next)))
   (
-    Folder { directory, lock, manifest, header: Header { next_numbers }, last_segment_size },
+    Folder { path, directory, lock, manifest, header: Header { next_numbers }, last_segment_size },
     restored,
   )
 }
@@ -168,10 +176,31 @@ fn tidy(directory: io.Folder, manifest: Manifest, segments: [Size], last_segment
   for index in segments {
     if index < manifest.first_segment() or index >= manifest.segments_end() {
       remove_segment(directory, index)
-    } else if index == manifest.segment_of(manifest.next) {
+    } else if index == manifest.segments_end() - 1 {
       directory.open_to_write(segment_name(index), create: false).resize(last_segment_size)
     }
   }
+}
+
+// Fails if the path or the newest segment isn't as this server left it, since a restart wouldn't
+// then bring back what has been saved.
+pub fn Folder.check(self) {
+  own = when_a_file_is_free(() => @directory.stat())
+  found = when_a_file_is_free(() => io.stat(@path))
+  if not (own is some(ours) and found is some(theirs) and ours.is_same_file(theirs)) {
+    fail Refusal.moved(@path.display())
+  }
+
+  if @manifest.next > 0 {
+    @check_size(@manifest.segments_end() - 1, @last_segment_size)
+  }
+}
+
+fn Folder.check_size(self, index: Size, size: Size) {
+  name = segment_name(index)
+  found = when_a_file_is_free(() => @directory.stat(name))
+    else fail Refusal.missing(@directory.name_of(name))
+  if found.size != size { fail Refusal.resized(@directory.name_of(name)) }
 }
 
 // Adds records, and returns once they'd survive a power cut. Don't call it again after a failure.
@@ -200,24 +229,43 @@ pub fn Folder.append(edit self, entries: [Entry]) {
     last save_manifest(_, saved) returned _ and saved.next == old @manifest.next + entries.size
   }
 
+  @check()
   is_new = @manifest.is_between_segments()
-  at = if is_new { 0 } else { @last_segment_size }
+  previous_size = @last_segment_size
+  at = if is_new { 0 } else { previous_size }
   added = segment.encode(@manifest, edit @header, entries)
-  name = segment_name(@manifest.segment_of(@manifest.next))
+  newest = @manifest.segment_of(@manifest.next)
+  name = segment_name(newest)
   file = when_a_file_is_free(() => @directory.open_to_write(name, create: is_new, durable: false))
 
   // Opening the file would sync its name without letting the other tasks run.
   if is_new { when_a_file_is_free(() => @directory.sync()) }
-  file.write_at_yielding(at, added)
+  write_at_end(file, at, added)
   file.sync()
   @last_segment_size = at + added.size
 
   first_segment = @manifest.first_segment()
   @manifest.extend(entries.size)
   when_a_file_is_free(() => save_manifest(@directory, @manifest))
+
+  // On a slow disk, much can happen during a save.
+  @check()
+  if is_new and newest > 0 { @check_size(newest - 1, previous_size) }
+
   for index in first_segment..@manifest.first_segment() {
     when_a_file_is_free(() => remove_segment(@directory, index))
   }
+}
+
+// If the file is cut just before the write, it still gets the right length, but has zeros in place
+// of the checksum that it ended with.
+fn write_at_end(file: io.File, end: Size, added: [u8]) {
+  claim if succeeds { io.File.write_at_yielding returned _ }
+
+  size = min(end, frame.overhead)
+  ending = file.read_exact(end - size, size) else fail Refusal.resized(file.name)
+  file.write_at_yielding(end, added)
+  if file.read_exact(end - size, size) != ending { fail Refusal.resized(file.name) }
 }
 
 // A rush of connections can use up the process's files until the listeners have turned them away.

@@ -166,6 +166,13 @@ test "whatever befalls the newest segment or the path, what's then saved comes b
   }
 }
 
+test "a start trims a newest segment that has been lengthened, and can then go on" {
+  run(20, each(5, 6))
+  Fs.files["d/{segment_name(1)}"].push(0)
+  run(none, 8)
+  expect buffered() == entries(0, 8)
+}
+
 test "other files are left alone" {
   others = [
     "notes", "7", "tremor.7.segment", "tremor.0000000000.segment.old", "tremor.-000000001.segment",

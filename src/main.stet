@@ -20,8 +20,9 @@ import ./writer { Writer }
 claim never uses Buffer.add except [Writer.add]
 claim never uses Buffer.release except [writer.release_records]
 
-// Only the saver says what's saved.
+// Only the saver says what's saved, and that it's still there.
 claim never uses Buffer.mark_saved except [saver.save_records]
+claim never uses Buffer.mark_checked except [saver.save_records]
 
 // Relays seismic records to SeedLink version 3 clients.
 data Options is cli.Cli {

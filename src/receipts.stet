@@ -11,15 +11,18 @@ const last_replies_timeout = 60s
 
 pub shared port Receipts = Owed { add, due, pay, notify }
 
-// `count` replies may be sent once the buffer's next position is `position`.
-pub data Due { count: Int, position: Int }
+// `count` replies may be sent once the buffer's next position is `position`, and the folder has
+// passed the check numbered `check`.
+pub data Due { count: Int = 0, position: Int = 0, check: Int = 0 }
 
-pub type Owed { unpaid: Due = Due { count: 0, position: 0 }, changed: tasks.Notify }
+pub type Owed { unpaid: Due = Due {}, changed: tasks.Notify }
 
 pub fn Owed.new() -> Owed { Owed { changed: tasks.Notify.new() } }
 
 // Owes `count` more replies, for all the records that have been taken so far.
-pub fn owe(count: Int) { Receipts.add(count, Buffer.taken_position()) }
+pub fn owe(count: Int) {
+  Receipts.add(count, Buffer.taken_position(), Buffer.ask_for_check())
+}
 
 // Sends each reply once its records are in the buffer, until it's canceled.
 pub fn send(socket: net.Conn) {
@@ -27,12 +30,13 @@ pub fn send(socket: net.Conn) {
     last Receipts.due returned due
       and count == due.count
       and last buffer.wait_for(due.position) returned true
+      and last buffer.wait_for_check(due.check) returned true
   }
 
   changed = Receipts.notify()
   while changed.wait_until(forever, () => Receipts.due().count > 0) and tasks.yield_now() {
     due = Receipts.due()
-    if not buffer.wait_for(due.position) { return }
+    if not buffer.wait_for(due.position) or not buffer.wait_for_check(due.check) { return }
     write_replies(socket, due.count)
     Receipts.pay(due.count)
   }
@@ -54,8 +58,8 @@ pub fn finish() {
   }
 }
 
-pub fn Owed.add(edit self, count: Int, position: Int) {
-  @unpaid = Due { count: @unpaid.count + count, position }
+pub fn Owed.add(edit self, count: Int, position: Int, check: Int) {
+  @unpaid = Due { count: @unpaid.count + count, position, check }
   @changed.wake_all()
 }
 

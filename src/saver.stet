@@ -7,7 +7,10 @@ import ./writer
 // Runs `serve`, and returns once all the records that it took are saved.
 pub fn run(edit folder: Folder, serve: concurrent fn()) {
   tasks.cancel_when(
-    () => save_records(edit folder),
+    () => save_records(edit folder) catch e {
+      Log.line("can't save records: {e}")
+      tasks.quit(1)
+    },
     () => tasks.cancel_when(() => {
       serve()
       _ = buffer.wait_for(Buffer.taken_position())
@@ -30,13 +33,18 @@ pub fn save_records(edit folder: Folder) {
       and Folder.append.calls.size == Buffer.mark_saved.calls.size + 1
   }
 
-  while buffer.record_taken.wait_until(forever, () => Buffer.has_unsaved()) {
-    entries = Buffer.unsaved(folder.manifest.room())
-    folder.append(entries) catch e {
-      Log.line("can't save records: {e}")
-      tasks.quit(1)
+  while buffer.saver_needed.wait_until(forever, has_work) {
+    check = Buffer.due_check()
+    if Buffer.has_unsaved() {
+      entries = Buffer.unsaved(folder.manifest.room())
+      folder.append(entries)
+      Buffer.mark_saved(entries.size)
+    } else {
+      folder.check()
     }
 
-    Buffer.mark_saved(entries.size)
+    if check is some(passed) { Buffer.mark_checked(passed) }
   }
 }
+
+fn has_work() -> Bool { Buffer.has_unsaved() or Buffer.due_check() is not none }
