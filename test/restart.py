@@ -49,14 +49,15 @@ def command(folder, options="", port=PORT):
 
 @contextlib.contextmanager
 def server(folder, options="", stop=signal.SIGTERM, gaps=0, port=PORT, disk=(), **settings):
-    """The process's `log` has its lines so far, and all of them once it has been stopped."""
+    """The process's `log` has the lines of its start, and all of them once it has been stopped."""
     with tempfile.TemporaryFile("w+") as log:
         process = subprocess.Popen(
             [*disk, *command(folder, options, port)],
             stdout=subprocess.PIPE, stderr=log, **settings)
         try:
             assert process.stdout.readline() and process.stdout.readline(), "it didn't start"
-            process.log = os.pread(log.fileno(), 1 << 20, 0).decode()
+            process.read_log = lambda: os.pread(log.fileno(), 1 << 20, 0).decode()
+            process.log = process.read_log()
             yield process
             if stop:
                 process.send_signal(stop)
@@ -64,7 +65,7 @@ def server(folder, options="", stop=signal.SIGTERM, gaps=0, port=PORT, disk=(), 
         finally:
             process.kill()
             process.wait()
-        process.log = os.pread(log.fileno(), 1 << 20, 0).decode()
+        process.log = process.read_log()
         assert process.log.count("gap in") == gaps, process.log
 
 
