@@ -113,6 +113,35 @@ test "a record that's cut off isn't taken" {
   })
 }
 
+type Piece = record | sync
+
+test "wherever a feed ends, its whole records are kept, and it's logged if any bytes are left" (
+  pieces: List<Piece>,
+  cut: u16,
+) {
+  with_server(() => {
+    var bytes = List<u8>(), ids = List<Int>()
+    for id, piece in pieces.first_items(8) {
+      if piece is :sync {
+        bytes.extend("SYNC\n")
+      } else {
+        bytes.extend(labeled("IU ANMO 00 BHZ D", id))
+        ids.push(id)
+      }
+    }
+
+    last = labeled("IU ANMO 00 BHZ D", 99)
+    left = each(0, cut % last.size, last.size - 1 - cut % last.size)
+    since = checkpoint()
+    _ = write_bytes("feed", bytes + last[..left], 1s)
+    wait(each(1s, 2m))  // Inside a record, the longer silence ends the connection.
+    close("feed")
+    expect ids_in(subscribe("a", "STATION ANMO IU,DATA 0")) == ids
+    expect since.log_lines().filter(line => line.contains("feed"))
+      == List.filled(min(left, 1), "a feed was cut off, so its last records may be lost")
+  })
+}
+
 test "a feed that stops anywhere in a record holds up no new feed, and can carry on" {
   with_server(() => {
     bytes = labeled("IU ANMO 00 BHZ D".pad_end(64) + "\r", 2)

@@ -1,7 +1,11 @@
 #!/usr/bin/env python3
 """Ends feeds of the built server in each way that a real socket can, and reads what it logs."""
+import random
+import socket
+import struct
+
 from floods import feed_until_ok, send_and_close
-from load import records_of_a, run, sequence, subscribe
+from load import FEED_PORT, connect, records_of_a, run, sequence, subscribe
 from restart import expect_fetch, new_folder, server
 
 CUT_OFF = "a feed was cut off, so its last records may be lost\n"
@@ -28,6 +32,38 @@ def a_feed_that_ends_inside_a_record_or_leaves_its_replies_unread_is_logged():
         assert count_arrived() == 20_005 or process.read_log().count(CUT_OFF) == 2
 
 
+def no_way_of_ending_loses_a_record_unlogged_or_logs_a_normal_close():
+    for seed in range(200):
+        draw = random.Random(seed)
+        count, every = draw.choice([1, 3, 100, 2000]), draw.choice([None, 1, 100])
+        syncs = {n for n in range(count) if every and (n + 1) % every == 0}
+        data = b"".join(records_of_a([n]) + b"SYNC\n" * (n in syncs) for n in range(count))
+        part = records_of_a([count])[:draw.choice([0, 0, draw.randrange(1, 526)])]
+        ending = draw.choice(["reads to the end", "closes", "resets"])
+
+        with new_folder() as folder:
+            with server(folder) as process:
+                with connect(FEED_PORT) as connection:
+                    connection.sendall(data + part)
+                    if ending == "reads to the end":
+                        connection.shutdown(socket.SHUT_WR)
+                        assert connection.makefile("rb").read() == b"OK\n" * len(syncs)
+                    elif ending == "resets":
+                        no_linger = struct.pack("ii", 1, 0)
+                        connection.setsockopt(socket.SOL_SOCKET, socket.SO_LINGER, no_linger)
+                arrived = count_arrived()
+
+        logged = process.log.count(CUT_OFF)
+        if ending == "resets":
+            assert logged == 1, seed
+        elif ending == "closes" and syncs:
+            # The system makes this a reset if a reply comes before all the input has been sent.
+            assert logged == 1 or (logged == 0 and arrived == count and not part), seed
+        else:
+            assert arrived == count and logged == bool(part), seed
+
+
 run([
     a_feed_that_ends_inside_a_record_or_leaves_its_replies_unread_is_logged,
+    no_way_of_ending_loses_a_record_unlogged_or_logs_a_normal_close,
 ])
