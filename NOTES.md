@@ -84,7 +84,10 @@
   records' worth since it was accepted. Feeds that come together wait for those together, and none is
   turned away for having waited. Records that are written on several open connections have no order
   among them.
-- The feed's labels are in capitals. A record that's cut off by the end of its connection is dropped.
+- The feed's labels are in capitals.
+- A feed is logged as cut off if any part of a label, a record or a SYNC is left when it ends, even by
+  silence or a shutdown. A refusal has its own line instead. A reset isn't logged if it follows a normal
+  close, or if the feed sent nothing and wasn't yet accepted, since nothing is lost then.
 - The limits are 10,000 stations that are listed or in a request, 64 selectors for a station, 255
   bytes in a command, 64 in a label, 100 feeds that are sending, and 60 s of silence in a handshake or
   inside a record.

@@ -38,6 +38,12 @@ To know when it can discard its copy, a feed sends the line `SYNC` in place of a
 after it. It gets the line `OK` once all its earlier records would survive a power cut, or without
 `--data`, once they're in the buffer. It can go on sending meanwhile.
 
+**A feed that sends `SYNC` must read its replies before it closes.** Otherwise the system may reset the
+connection, and throw away records that haven't reached the server yet. Closing only the sending side
+is safe, and the feed still gets every `OK`. When a connection is reset, or ends inside a record, the
+server keeps the whole records that it has read, and logs
+`a feed was cut off, so its last records may be lost`.
+
 ## The data folder
 
 A record is saved before any client is sent it or sees it counted, so a slow disk delays records and

@@ -93,12 +93,28 @@ fn take_input(edit connection: Connection) -> Ending {
   if not member.wait_for_turn() { return :failed(:draining) }
   if not FeedOrder.is_sending(member.id) { return :refused("busy") }
 
-  ending = Ending.refused(take_records(edit connection, member)) catch e { :failed(e) }
+  ending = Ending.refused(take_records(edit connection, member)) catch e {
+    if is_cut_off(e, connection.buffered()) {
+      Log.line("a feed was cut off, so its last records may be lost")
+    }
+
+    :failed(e)
+  }
+
   successor = FeedOrder.first_in_line()
   _ = take member
   wait_for_buffer(successor)
   receipts.finish()
   ending
+}
+
+// `unread` is what had arrived after the feed's last whole record or SYNC.
+fn is_cut_off(reason: EndReason, unread: [u8]) -> Bool {
+  match reason {
+    :aborted => true
+    :too_long => false  // That's logged as a refusal.
+    :closed | :idle | :draining | :full | :stopped(_) => not unread.is_empty()
+  }
 }
 
 // A program may take the end of its connection to mean that its records are in the buffer. But once
