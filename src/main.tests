@@ -777,6 +777,22 @@ test "on a slow disk, feeds that have ended don't use up the places" {
   })
 }
 
+test "a feed that waits in line for longer than any timeout loses nothing, and isn't logged" {
+  with_server("--data D --first-sequence 0 --records 256", () => {
+    since = checkpoint()
+    scenarios.set_disk_fault(:slow(40s))
+    for id in 0..300 {
+      _ = write_bytes("feed", labeled("IU ANMO 00 BHZ D", id), 10ms)
+      close("feed")
+    }
+
+    wait(15m)
+    expect listed_stations() == "ANMO:00002C-00012C"
+    expect ids_in(subscribe("a", "STATION ANMO IU,DATA 2C")) == List.filled_by(256, i => 44 + i)
+    expect not since.was_logged("feed")
+  })
+}
+
 test "a shutdown waits for a slow disk to take every record" {
   with_server("--data D --first-sequence 0", () => {
     scenarios.set_disk_fault(:slow(3s))

@@ -27,11 +27,13 @@ def replies_to(data):
 
 
 def feeds_that_send_sync_and_close_take_no_place():
-    with new_folder() as folder, server(folder, disk=slow_disk(30)), contextlib.ExitStack() as stack:
+    with new_folder() as folder, contextlib.ExitStack() as stack:
+        process = stack.enter_context(server(folder, disk=slow_disk(30)))
         for n in range(1000):
             send_and_close(records_of_a([n]) + b"SYNC\n")
         assert replies_to(b"IU B 00 BHZ D\n" + payload(0) + b"SYNC\n") == b"OK\n"
         expect_fetch(0, range(1000))
+        assert "feed" not in process.read_log()
 
         for _ in range(100):
             stack.enter_context(connect(FEED_PORT))
