@@ -64,7 +64,7 @@ names the file and changes nothing.
 Leave the folder alone while the server runs. Before and after each save, and for a `SYNC` with nothing
 to save, the server checks that the newest segment has the length that it left, and that `DIR` still
 leads to its own folder. If not, it logs which file or folder has changed and exits with 1, without
-acknowledging or sending what it was saving. It never writes in a folder that has taken its own's place.
+acknowledging or sending what it was saving. It never writes in the other folder.
 
 **To forget a retired or mistyped station,** start once with `--forget IU_AMNO`. The server logs
 `forgot IU_AMNO`, or else `no station IU_AMNO to forget`. From then on, through any restart, CAT and
@@ -102,6 +102,12 @@ drop all its records gets past it, and keeps every station's numbers.
   that the manifest is damaged. It changes nothing, and this build still opens the folder.
 - **Order across feeds.** A new feed can overtake the earlier records of one that's still writing at
   full speed. To be sure of the order, wait for the first one's `OK` before opening the second.
+- **Feeds that have to wait.** Up to 100 feeds may be sending at once, and one more gets `ERROR busy`.
+  Behind a flood or a slow disk, new feeds wait in line for as long as it takes. The line has a sixteenth
+  of the connections that the process has room for, which clients can't use. Beyond that they wait in
+  the system's queue, and once that's full, connecting takes longer or times out. With too few files
+  for 100 feeds (a `ulimit -Hn` of about 300), one too many waits until another closes. A shutdown may
+  drop the feeds that are still waiting, so keep your copy of a record until its `OK`.
 - **A whole turn of the counter.** Once a station has had 16,777,216 more records, an old number looks
   like a recent one. A client that resumes from it skips records, and no gap is logged. Without
   `--data`, the same can happen after a restart, by a small chance or with `--first-sequence`.
@@ -189,6 +195,7 @@ which of them count. It's proved that:
 - The manifest counts the newest records that fit the size, and a new size brings none back.
 - While serving, a segment is removed only after a manifest that doesn't need it has been saved. A
   start saves and removes nothing until it has read the folder without a failure.
+- A save changes files only through a folder that's already open, and never by way of the `--data` path.
 
 **Forgetting** (ring.stet, manifest.stet, folder.stet and main.stet). It's proved that:
 - Forgetting takes just the named stations off the list, and leaves the rest in their order. It changes
@@ -211,15 +218,18 @@ carried out or answered, or that a waiting client is woken.
 - Cutting the input into lines and records, which lines are refused, and the replies.
 - The bytes of the folder's files, reading them back, noticing damage, and so that a restart restores
   what was saved. Which segments a start removes or trims, the folder's size, and its lock.
+- Noticing a cut segment or a swapped folder while serving, and which feeds are logged as cut off.
 - That a later start leaves a forgotten station unlisted, and restores its numbers and the list's order.
 - That each SYNC gets one OK, and not too early, and that a shutdown saves all that was taken.
 - What INFO and CAT list, the wording of the log, and the generator.
 - All that depends on sockets and timing: the timeouts, the limits on connections, the order of
-  records from one feed connection to the next, that a slow or flooding client stops nobody, and
-  that bursts of records don't overtake a prompt client.
+  records from one feed connection to the next, that no feed is turned away for having waited, that a
+  slow or flooding client stops nobody, and that bursts of records don't overtake a prompt client.
 
 The tests compare handshakes, resuming and forgetting with plain models, and run the server on a
 simulated network and disk, with kills, power cuts and failed writes. test/load.py runs the built server
 with 500 clients, with 10,000 stations, and with bursts, which the simulated network can't make.
-test/restart.py runs it on a real disk, with kills and a million records. It hasn't been tried with a
-real power cut, or with a real client such as slinktool or ObsPy.
+test/restart.py runs it on a real disk, with kills and a million records. The other scripts in test/
+try floods, crowds of short feeds, resets, and changes to the folder while it runs. Two of them need
+strace to slow the disk, and are skipped without it. The server hasn't been tried with a real power
+cut, or with a real client such as slinktool or ObsPy.
