@@ -127,7 +127,7 @@ test "a manifest that's from before the last two segments is refused" {
   expect open_small(none) fails Refusal.damaged("d/tremor.manifest")
 }
 
-type Harm = cut(by: u16) | lengthen | remove | move_away | swap
+type Harm = cut(by: u16) | lengthen | remove | move_away | swap | move_and_return
 
 fn files_in(folder: Path) -> List<(Text, List<u8>)> {
   io.list_names(folder).map(name => (copy name, io.read("{folder}/{name}")))
@@ -148,6 +148,10 @@ test "whatever befalls the newest segment or the path, what's then saved comes b
     :cut(by) => Fs.files[newest].truncate(max(Fs.files[newest].size - 1 - by, 0))
     :lengthen => Fs.files[newest].push(0)
     :remove => _ = Fs.files.swap_remove(newest)
+    :move_and_return => {
+      io.rename("d", "own")
+      io.rename("own", "d")
+    }
     :move_away | :swap => {
       io.rename("d", "own")
       own = "own"
@@ -161,6 +165,7 @@ test "whatever befalls the newest segment or the path, what's then saved comes b
   folder.fill(before + 5, edit saved) catch _ {}
   _ = take folder
   expect files_in(other) == others
+  if harm is :move_and_return { expect saved == before + 5 }
   if saved > before + 1 {
     expect open(own, none, 0).1.ring.entries.map(found => found) == entries(0, saved)
   }
