@@ -4,9 +4,9 @@ import random
 import socket
 import struct
 
-from floods import feed_until_ok, send_and_close
-from load import FEED_PORT, connect, records_of_a, run, sequence, subscribe
-from restart import expect_fetch, new_folder, server
+from harness import (
+    FEED_PORT, connect, expect_fetch, feed_until_ok, new_folder, records_of_a, run, send_and_close,
+    sequence, server, subscribe)
 
 CUT_OFF = "a feed was cut off, so its last records may be lost\n"
 

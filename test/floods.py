@@ -1,47 +1,11 @@
 #!/usr/bin/env python3
 """Tries the built server with new feeds that come while another sends at full speed."""
 import concurrent.futures
-import contextlib
-import threading
 import time
 
-from load import FEED_PORT, PORT, connect, payload, records_of_a, run, sequence
-from restart import expect_fetch, new_folder, server
-
-
-@contextlib.contextmanager
-def flood(count=None):
-    """Feeds that many records of IU F on one connection, or else goes on until the block ends.
-    Its value is a function that says how many it has written."""
-    def send():
-        nonlocal written
-        burst = b"".join(b"IU F 00 BHZ D\n" + payload(n) for n in range(2000))
-        while written < count if count else not is_done.is_set():
-            connection.sendall(burst)
-            written += 2000
-        connection.sendall(b"SYNC\n")
-        assert connection.recv(100) == b"OK\n"
-
-    is_done, written = threading.Event(), 0
-    with connect(FEED_PORT) as connection, concurrent.futures.ThreadPoolExecutor() as pool:
-        flooder = pool.submit(send)
-        try:
-            yield lambda: written
-        finally:
-            is_done.set()
-        flooder.result()
-
-
-def send_and_close(data):
-    with connect(FEED_PORT) as connection:
-        connection.sendall(data)
-
-
-def feed_until_ok(data=b""):
-    """A new feed's OK comes after the records of all the feeds that have closed."""
-    with connect(FEED_PORT) as connection:
-        connection.sendall(data + b"SYNC\n")
-        assert connection.recv(100) == b"OK\n"
+from harness import (
+    expect_fetch, expect_span, feed_until_ok, flood, new_folder, payload, records_of_a, run,
+    send_and_close, server)
 
 
 def waits_of_new_feeds(count, interval, clock=time.monotonic):
@@ -57,15 +21,6 @@ def waits_of_new_feeds(count, interval, clock=time.monotonic):
             waits.append(pool.submit(feed, n))
             time.sleep(interval)
         return [wait.result() for wait in waits]
-
-
-def expect_span(code, begin, end):
-    with connect(PORT) as connection, connection.makefile("rb") as replies:
-        connection.sendall(b"INFO STATIONS\rBYE\r")
-        packets = replies.read()
-    document = b"".join(packets[at + 72:at + 520] for at in range(0, len(packets), 520)).decode()
-    span = f'begin_seq="{sequence(begin)}" end_seq="{sequence(end)}"'
-    assert f'"{code}" network="IU" description="" {span}' in document, document
 
 
 def a_backfill_costs_no_live_record():
@@ -92,11 +47,8 @@ def no_feed_waits_for_more_of_a_flood_because_others_came_before_it():
             assert max(waits_of_new_feeds(90, interval, written)) < 400_000
 
 
-CHECKS = [
+run([
     a_backfill_costs_no_live_record,
     feeds_that_come_together_wait_for_a_flood_together,
     no_feed_waits_for_more_of_a_flood_because_others_came_before_it,
-]
-
-if __name__ == "__main__":
-    run(CHECKS)
+])

@@ -7,80 +7,20 @@ import random
 import signal
 import socket
 import struct
-import subprocess
-import tempfile
 import threading
 import time
 import xml.etree.ElementTree as xml
 
-PORT = int(os.environ["PORT"])
-FEED_PORT = PORT + 1
+from harness import (
+    FEED_PORT, PORT, connect, expect_packets, feed, payload, records_of_a, run, sequence, server,
+    subscribe)
+
 RECORDS = int(os.environ.get("RECORDS", 100_000))  # Set this to try a larger buffer by hand.
-MODULUS = 1 << 24
-FIRST = MODULUS - 1000  # so that every long run wraps around
-
-
-@contextlib.contextmanager
-def server(expected_gaps=0, records=RECORDS, **environment):
-    with tempfile.TemporaryFile("w+") as log:
-        options = f"--listen 127.0.0.1:{PORT} --feed-port {FEED_PORT} --records {records}"
-        process = subprocess.Popen(
-            [os.environ["PROGRAM"], *options.split(), "--first-sequence", str(FIRST)],
-            stdout=subprocess.PIPE, stderr=log, env={**os.environ, **environment})
-        try:
-            assert process.stdout.readline() and process.stdout.readline(), "it didn't start"
-            yield process
-            process.terminate()
-            assert process.wait(10) == 0
-        finally:
-            process.kill()
-        log.seek(0)
-        lines = log.readlines()
-        assert sum("gap in" in line for line in lines) == expected_gaps, lines[:20]
-
-
-def connect(port):
-    return socket.create_connection(("127.0.0.1", port), timeout=60)
-
-
-def payload(number):
-    return struct.pack(">Q", number) * 64
-
-
-def feed(records):
-    """Feeds pairs of a station and a number, and returns once the server has taken them all."""
-    with connect(FEED_PORT) as connection:
-        with connection.makefile("wb", 1 << 16) as out:
-            for station, number in records:
-                out.write(f"IU {station} 00 BHZ D\n".encode() + payload(number))
-        connection.shutdown(socket.SHUT_WR)
-        assert connection.recv(100) == b""
-
-
-def subscribe(commands, half_close=False):
-    with connect(PORT) as connection:
-        replies = connection.makefile("rb")
-        for at in range(0, len(commands), 1000):
-            some = commands[at:at + 1000]
-            connection.sendall("".join(command + "\r" for command in some).encode())
-            assert replies.read(4 * len(some)) == b"OK\r\n" * len(some)
-        connection.sendall(b"END\r")
-        if half_close:
-            connection.shutdown(socket.SHUT_WR)
-        return replies
-
-
-def sequence(number):
-    return f"{(FIRST + number) % MODULUS:06X}"
-
-
-def expect_packets(replies, numbers):
-    for number in numbers:
-        assert replies.read(520) == b"SL" + sequence(number).encode() + payload(number), number
+SIZE = f"--records {RECORDS}"
 
 
 def a_client_keeps_dropping_during_a_flood():
-    with server():
+    with server(options=SIZE):
         feeder = threading.Thread(target=feed, args=[(("A", n) for n in range(RECORDS))])
         feeder.start()
         count, lengths = 0, random.Random(1)
@@ -93,7 +33,7 @@ def a_client_keeps_dropping_during_a_flood():
 
 
 def an_overwritten_buffer_is_sent_whole_to_a_client_that_has_closed_its_side():
-    with server(expected_gaps=2):
+    with server(options=SIZE, gaps=2):
         feed(("A", n) for n in range(RECORDS + 500))
         for action, ending in [("FETCH", b"END"), ("DATA", b"")]:
             with subscribe(["STATION A IU", f"{action} {sequence(0)}"], half_close=True) as replies:
@@ -102,7 +42,7 @@ def an_overwritten_buffer_is_sent_whole_to_a_client_that_has_closed_its_side():
 
 
 def a_client_that_has_closed_its_side_gets_a_last_record_that_is_alone_in_its_batch():
-    with server():
+    with server(options=SIZE):
         feed([("A", 0)])
         for count in range(257, 2000, 256):
             feed(("A", n) for n in range(count - 256, count))
@@ -113,7 +53,7 @@ def a_client_that_has_closed_its_side_gets_a_last_record_that_is_alone_in_its_ba
 
 def a_keepalive_does_not_cost_a_slow_client_the_end_of_its_fetch():
     """The server has written all of it by then, but most is still in the server's socket."""
-    with server(), socket.socket() as connection, connection.makefile("rb") as replies:
+    with server(options=SIZE), socket.socket() as connection, connection.makefile("rb") as replies:
         feed(("A", n) for n in range(200))
         connection.setsockopt(socket.SOL_SOCKET, socket.SO_RCVBUF, 16_384)
         connection.settimeout(60)
@@ -128,7 +68,7 @@ def a_keepalive_does_not_cost_a_slow_client_the_end_of_its_fetch():
 
 
 def a_buffer_that_is_larger_than_the_default_keeps_all_its_records():
-    with server(records=120_000):
+    with server(options="--records 120000"):
         feed(("A", n) for n in range(120_000))
         with subscribe(["STATION A IU", f"FETCH {sequence(0)}"]) as replies:
             expect_packets(replies, range(120_000))
@@ -136,7 +76,7 @@ def a_buffer_that_is_larger_than_the_default_keeps_all_its_records():
 
 def a_shutdown_ends_a_long_transfer_early_and_between_packets():
     for half_close in [False, True]:
-        with server() as process:
+        with server(options=SIZE) as process:
             feed(("A", n) for n in range(RECORDS))
             with subscribe(["STATION A IU", f"DATA {sequence(0)}"], half_close) as replies:
                 expect_packets(replies, range(5000))
@@ -149,7 +89,8 @@ def a_shutdown_ends_a_long_transfer_early_and_between_packets():
 
 
 def a_client_too_many_is_refused_and_the_others_carry_on():
-    with server(STET_MEMORY="32M"):  # This leaves room for only a few.
+    little_memory = {**os.environ, "STET_MEMORY": "32M"}  # This leaves room for only a few.
+    with server(options=SIZE, env=little_memory):
         clients = []
         for _ in range(100):
             with connect(PORT) as connection:
@@ -169,7 +110,7 @@ def a_client_too_many_is_refused_and_the_others_carry_on():
 def a_flood_of_costly_commands_holds_up_nobody():
     """The flooder reads its replies at once, so the server never has to wait for it."""
     for handshake, command in [(b"", b"CAT\r"), (b"STATION 1 IU\rEND\r", b"INFO STATIONS\r")]:
-        with server(), connect(PORT) as flooder:
+        with server(options=SIZE), connect(PORT) as flooder:
             feed((station, 0) for station in range(10_000))
             flooder.sendall(handshake + command * 4000 + b"BYE\r")
             flooder.recv(100)
@@ -190,7 +131,7 @@ def a_flood_of_costly_commands_holds_up_nobody():
 
 
 def many_clients_follow_one_station_beside_a_stalled_one():
-    with server():
+    with server(options=SIZE):
         stalled = subscribe(["STATION B IU"])
         feed(("B", n) for n in range(RECORDS // 2))
         clients = [subscribe(["STATION A IU", "SELECT BH?", "DATA"]) for _ in range(500)]
@@ -203,7 +144,7 @@ def many_clients_follow_one_station_beside_a_stalled_one():
 
 def expect_a_prompt_client_to_keep_up(feed_count, burst, records):
     """A simulated feed waits at every read, so only a real one can show what a burst does."""
-    with server(records=records) as process, contextlib.ExitStack() as stack:
+    with server(options=f"--records {records}") as process, contextlib.ExitStack() as stack:
         replies = stack.enter_context(subscribe(["STATION A IU"]))
         feeds = [stack.enter_context(connect(FEED_PORT)) for _ in range(feed_count)]
         record = b"IU A 00 BHZ D\n" + payload(0)
@@ -234,14 +175,10 @@ def bursts_on_many_feeds_at_once_do_not_overtake_a_prompt_client():
     expect_a_prompt_client_to_keep_up(feed_count=100, burst=4, records=256)
 
 
-def records_of_a(numbers):
-    return b"".join(b"IU A 00 BHZ D\n" + payload(number) for number in numbers)
-
-
 def records_that_are_fed_one_connection_after_another_stay_in_order():
     """Like README.md's command in a loop, this doesn't wait for the server to read them."""
     for size, count in [(1, 2000), (3000, 4)]:
-        with server(), subscribe(["STATION A IU"]) as replies:
+        with server(options=SIZE), subscribe(["STATION A IU"]) as replies:
             for data in [records_of_a(range(n * size, (n + 1) * size)) for n in range(count)]:
                 with connect(FEED_PORT) as connection:
                     connection.sendall(data)
@@ -252,7 +189,7 @@ def a_new_feed_never_overtakes_what_was_written_before_it_connected():
     """Draws runs of feeds, which end in any way, on a server that's sometimes held up."""
     for seed in range(20):
         draw = random.Random(seed)
-        with server() as process, contextlib.ExitStack() as stack:
+        with server(options=SIZE) as process, contextlib.ExitStack() as stack:
             replies = stack.enter_context(subscribe(["STATION A IU"]))
             count, connection, written = 0, None, 0
             for _ in range(40):
@@ -282,7 +219,7 @@ def a_new_feed_never_overtakes_what_was_written_before_it_connected():
 
 
 def a_feed_that_never_pauses_does_not_shut_out_a_new_one():
-    with server(), connect(FEED_PORT) as endless, subscribe(["STATION A IU"]) as replies:
+    with server(options=SIZE), connect(FEED_PORT) as endless, subscribe(["STATION A IU"]) as replies:
         is_done, burst = threading.Event(), (b"IU B 00 BHZ D\n" + payload(0)) * 20_000
 
         def flood():
@@ -300,7 +237,7 @@ def a_feed_that_never_pauses_does_not_shut_out_a_new_one():
 
 def a_feed_that_does_not_read_its_replies_holds_up_nobody():
     """It sends more SYNC lines than the sockets have room to answer, and never pauses."""
-    with server(), connect(FEED_PORT) as deaf, subscribe(["STATION A IU"]) as replies:
+    with server(options=SIZE), connect(FEED_PORT) as deaf, subscribe(["STATION A IU"]) as replies:
         is_done, burst, bursts = threading.Event(), b"SYNC\n" * 1_000_000, []
 
         def flood():
@@ -325,7 +262,7 @@ def a_feed_that_does_not_read_its_replies_holds_up_nobody():
 
 def a_client_takes_the_most_stations_with_the_most_selectors():
     stations = range(10_000)
-    with server():
+    with server(options=SIZE):
         feed((station, 0) for station in stations)
         with connect(FEED_PORT) as connection:
             connection.sendall(b"IU EXTRA 00 BHZ D\n" + payload(0))
@@ -345,14 +282,7 @@ def a_client_takes_the_most_stations_with_the_most_selectors():
             assert len(replies.readlines()) == len(stations) + 1
 
 
-def run(checks):
-    for check in checks:
-        began = time.monotonic()
-        check()
-        print(f"{time.monotonic() - began:.1f} s: {check.__name__}", flush=True)
-
-
-CHECKS = [
+run([
     a_client_keeps_dropping_during_a_flood,
     an_overwritten_buffer_is_sent_whole_to_a_client_that_has_closed_its_side,
     a_client_that_has_closed_its_side_gets_a_last_record_that_is_alone_in_its_batch,
@@ -369,7 +299,4 @@ CHECKS = [
     a_feed_that_never_pauses_does_not_shut_out_a_new_one,
     a_feed_that_does_not_read_its_replies_holds_up_nobody,
     a_client_takes_the_most_stations_with_the_most_selectors,
-]
-
-if __name__ == "__main__":
-    run(CHECKS)
+])

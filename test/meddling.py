@@ -4,8 +4,9 @@ import contextlib
 import os
 import time
 
-from load import FEED_PORT, connect, expect_packets, feed, records_of_a, run, subscribe
-from restart import contents, feed_and_sync, new_folder, server, skip_without_strace, slow_disk
+from harness import (
+    FEED_PORT, connect, contents, expect_packets, feed, feed_and_sync, new_folder, records_of_a,
+    run, server, skip_without_strace, slow_disk, subscribe)
 
 
 def expect_no_ok(process, data, meanwhile=lambda: None):

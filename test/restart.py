@@ -2,99 +2,21 @@
 """Tries the built server's data folder on a real disk, with real signals, and at a large size."""
 import contextlib
 import os
-import pathlib
 import random
 import resource
-import shutil
 import signal
-import subprocess
-import sys
-import tempfile
 import threading
 import time
 
-from load import (
-    FEED_PORT, FIRST, PORT, connect, expect_packets, feed, payload, records_of_a, run, sequence,
-    subscribe)
+from harness import (
+    FEED_PORT, PORT, catalog, connect, contents, expect_fetch, expect_packets, feed, feed_and_sync,
+    file_limit, new_folder, payload, records_of_a, refusal, run, sequence, server, subscribe)
 
 LARGE = int(os.environ.get("RECORDS", 1_000_000))  # Set this to try a larger buffer by hand.
 
 
-@contextlib.contextmanager
-def new_folder():
-    with tempfile.TemporaryDirectory(dir=".") as parent:
-        yield pathlib.Path(parent, "not", "made")
-
-
-def slow_disk(ms, call="fsync"):
-    """Returns what to put before a command so that it's held up that long before each such call."""
-    delay = f"-e trace={call} -e inject={call}:delay_enter={ms * 1000}"
-    return f"strace -D -f --seccomp-bpf -o /dev/null {delay}".split() if ms else []
-
-
-def skip_without_strace():
-    if not shutil.which("strace"):
-        pathlib.Path(os.environ["SKIP_FILE"]).write_text("strace is needed to slow the disk")
-        sys.exit()
-
-
-def file_limit(count):
-    return lambda: resource.setrlimit(resource.RLIMIT_NOFILE, (count, count))
-
-
-def command(folder, options="", port=PORT):
-    common = f"--listen 127.0.0.1:{port} --feed-port {port + 1} --first-sequence {FIRST}"
-    return [os.environ["PROGRAM"], "--data", folder, *common.split(), *options.split()]
-
-
-@contextlib.contextmanager
-def server(folder, options="", stop=signal.SIGTERM, gaps=0, port=PORT, disk=(), **settings):
-    """The process's `log` has the lines of its start, and all of them once it has been stopped."""
-    with tempfile.TemporaryFile("w+") as log:
-        process = subprocess.Popen(
-            [*disk, *command(folder, options, port)],
-            stdout=subprocess.PIPE, stderr=log, **settings)
-        try:
-            assert process.stdout.readline() and process.stdout.readline(), "it didn't start"
-            process.read_log = lambda: os.pread(log.fileno(), 1 << 20, 0).decode()
-            process.log = process.read_log()
-            yield process
-            if stop:
-                process.send_signal(stop)
-                assert process.wait(30) == (-stop if stop == signal.SIGKILL else 0)
-        finally:
-            process.kill()
-            process.wait()
-        process.log = process.read_log()
-        assert process.log.count("gap in") == gaps, process.log
-
-
-def refusal(folder, options="", port=PORT):
-    result = subprocess.run(command(folder, options, port), capture_output=True, text=True, timeout=30)
-    assert result.returncode == 1 and result.stdout == "", result
-    return result.stderr
-
-
-def contents(folder):
-    return {file.name: file.read_bytes() for file in folder.iterdir()}
-
-
-def feed_and_sync(numbers):
-    with connect(FEED_PORT) as connection:
-        for at in range(0, len(numbers), 10_000):
-            connection.sendall(records_of_a(numbers[at:at + 10_000]))
-        connection.sendall(b"SYNC\n")
-        assert connection.recv(100) == b"OK\n"
-
-
-def expect_fetch(start, numbers):
-    with subscribe(["STATION A IU", f"FETCH {sequence(start)}"]) as replies:
-        expect_packets(replies, numbers)
-        assert replies.read() == b"END"
-
-
 def a_client_resumes_after_a_kill_at_any_moment():
-    """The ticket's case 5."""
+    """Over both connections it gets each record that was kept, once and under its number."""
     def flood(data):
         with contextlib.suppress(ConnectionError), connect(FEED_PORT) as connection:
             connection.sendall(data)
@@ -124,7 +46,7 @@ def a_client_resumes_after_a_kill_at_any_moment():
 
 
 def a_second_server_is_refused_until_the_first_is_killed():
-    """The ticket's case 6."""
+    """The refused one changes nothing, not even the size, and the first goes on saving."""
     with new_folder() as folder:
         with server(folder, stop=signal.SIGKILL):
             feed_and_sync([0, 1])
@@ -136,7 +58,7 @@ def a_second_server_is_refused_until_the_first_is_killed():
 
 
 def a_changed_byte_is_refused_and_nothing_is_changed():
-    """The ticket's case 7."""
+    """One bit of a buffered record is flipped, and the refusal names its file."""
     with new_folder() as folder:
         with server(folder):
             feed(("A", n) for n in range(1000))
@@ -167,7 +89,7 @@ def size_limit(folder, records):
 
 
 def the_folder_stays_small_and_a_larger_size_brings_nothing_back():
-    """The ticket's case 8."""
+    """After 200 buffers' worth and a kill, only the last is restored, and the rest is a gap."""
     with new_folder() as folder:
         with server(folder, "--records 1000", signal.SIGKILL), size_limit(folder, 1000):
             feed_and_sync(range(200_000))
@@ -187,14 +109,8 @@ def the_most_stations_outlast_their_records():
                 expect_packets(replies, [3])
 
 
-def catalog():
-    with connect(PORT) as connection, connection.makefile("r") as replies:
-        connection.sendall(b"CAT\rBYE\r")
-        return replies.read().split()[1::2]
-
-
 def a_forgotten_station_frees_its_place():
-    """Case 5 of --forget."""
+    """At the limit, forgetting one station lets in just one more, which is listed last."""
     def offer(*codes):
         with connect(FEED_PORT) as connection:
             records = (f"XX {code} 00 BHZ D\n".encode() + payload(0) for code in codes)
@@ -310,7 +226,7 @@ def a_large_buffer_is_fed_and_restored_in_time():
                 assert time.monotonic() - began < 0.5
 
 
-CHECKS = [
+run([
     a_client_resumes_after_a_kill_at_any_moment,
     a_second_server_is_refused_until_the_first_is_killed,
     a_changed_byte_is_refused_and_nothing_is_changed,
@@ -324,7 +240,4 @@ CHECKS = [
     a_rush_of_connections_that_uses_up_the_files_does_not_end_the_server,
     a_feed_that_asks_for_every_record_to_be_acknowledged_is_not_slowed,
     a_large_buffer_is_fed_and_restored_in_time,
-]
-
-if __name__ == "__main__":
-    run(CHECKS)
+])

@@ -4,9 +4,10 @@ import contextlib
 import random
 import socket
 
-from floods import expect_span, feed_until_ok, flood, send_and_close
-from load import FEED_PORT, connect, expect_packets, payload, records_of_a, run, subscribe
-from restart import expect_fetch, file_limit, new_folder, server, skip_without_strace, slow_disk
+from harness import (
+    FEED_PORT, connect, expect_fetch, expect_packets, expect_span, feed_until_ok, file_limit, flood,
+    new_folder, payload, records_of_a, replies_to, run, send_and_close, server, skip_without_strace,
+    slow_disk, subscribe)
 
 
 def a_slow_disk_turns_no_feed_away():
@@ -16,14 +17,6 @@ def a_slow_disk_turns_no_feed_away():
         feed_until_ok()
         expect_span("A", 4000 - 256, 4000)
         expect_fetch(4000 - 256, range(4000 - 256, 4000))
-
-
-def replies_to(data):
-    """Sends on a new connection, closes only its sending side, and reads to the end."""
-    with connect(FEED_PORT) as connection, connection.makefile("rb") as replies:
-        connection.sendall(data)
-        connection.shutdown(socket.SHUT_WR)
-        return replies.read()
 
 
 def feeds_that_send_sync_and_close_take_no_place():
