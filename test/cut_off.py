@@ -5,15 +5,15 @@ import socket
 import struct
 
 from harness import (
-    FEED_PORT, connect, expect_fetch, feed_until_ok, new_folder, records_of_a, run, send_and_close,
-    sequence, server, subscribe)
+    expect_fetch, feed_and_sync, new_folder, open_feed, record, records, run, sequence, server,
+    subscribe)
 
 CUT_OFF = "a feed was cut off, so its last records may be lost\n"
 
 
 def count_arrived():
     """Expects the records of IU A to be the first that were fed, with none left out."""
-    feed_until_ok()
+    feed_and_sync()
     with subscribe(["STATION A IU", f"FETCH {sequence(0)}"]) as replies:
         count = len(replies.read()) // 520
     expect_fetch(0, range(count))
@@ -22,13 +22,13 @@ def count_arrived():
 
 def a_feed_that_ends_inside_a_record_or_leaves_its_replies_unread_is_logged():
     with new_folder() as folder, server(folder) as process:
-        send_and_close(records_of_a(range(3)))
+        open_feed(records(range(3))).close()
         assert count_arrived() == 3 and "feed" not in process.read_log()
-        send_and_close(records_of_a(range(3, 6))[:-412])
+        open_feed(records(range(3, 6))[:-412]).close()
         assert count_arrived() == 5 and process.read_log().count(CUT_OFF) == 1
 
-        hundreds = (records_of_a(range(n, n + 100)) + b"SYNC\n" for n in range(5, 20_005, 100))
-        send_and_close(b"".join(hundreds))
+        hundreds = (records(range(n, n + 100)) + b"SYNC\n" for n in range(5, 20_005, 100))
+        open_feed(b"".join(hundreds)).close()
         assert count_arrived() == 20_005 or process.read_log().count(CUT_OFF) == 2
 
 
@@ -37,14 +37,13 @@ def no_way_of_ending_loses_a_record_unlogged_or_logs_a_normal_close():
         draw = random.Random(seed)
         count, every = draw.choice([1, 3, 100, 2000]), draw.choice([None, 1, 100])
         syncs = {n for n in range(count) if every and (n + 1) % every == 0}
-        data = b"".join(records_of_a([n]) + b"SYNC\n" * (n in syncs) for n in range(count))
-        part = records_of_a([count])[:draw.choice([0, 0, draw.randrange(1, 526)])]
+        data = b"".join(record(n) + b"SYNC\n" * (n in syncs) for n in range(count))
+        part = record(count)[:draw.choice([0, 0, draw.randrange(1, 526)])]
         ending = draw.choice(["reads to the end", "closes", "resets"])
 
         with new_folder() as folder:
             with server(folder) as process:
-                with connect(FEED_PORT) as connection:
-                    connection.sendall(data + part)
+                with open_feed(data + part) as connection:
                     if ending == "reads to the end":
                         connection.shutdown(socket.SHUT_WR)
                         assert connection.makefile("rb").read() == b"OK\n" * len(syncs)

@@ -17,6 +17,7 @@ import sys
 import tempfile
 import threading
 import time
+import xml.etree.ElementTree as xml
 
 PORT = int(os.environ["PORT"])
 FEED_PORT = PORT + 1
@@ -41,7 +42,7 @@ def skip_without_strace():
 
 # The server
 
-def command(folder, options, port):
+def command_line(folder, options, port):
     data = ["--data", folder] if folder else []
     common = f"--listen 127.0.0.1:{port} --feed-port {port + 1} --first-sequence {FIRST}"
     return [os.environ["PROGRAM"], *data, *common.split(), *options.split()]
@@ -59,7 +60,7 @@ def server(folder=None, options="", stop=signal.SIGTERM, gaps=0, port=PORT, disk
 
     with tempfile.TemporaryFile("w+") as log:
         process = subprocess.Popen(
-            [*disk, *command(folder, options, port)],
+            [*disk, *command_line(folder, options, port)],
             stdout=subprocess.PIPE, stderr=log, **settings)
         try:
             assert process.stdout.readline() and process.stdout.readline(), "it didn't start"
@@ -79,7 +80,7 @@ def server(folder=None, options="", stop=signal.SIGTERM, gaps=0, port=PORT, disk
 def refusal(folder, options="", port=PORT):
     """Expects a start to fail, and returns its log."""
     result = subprocess.run(
-        command(folder, options, port), capture_output=True, text=True, timeout=30)
+        command_line(folder, options, port), capture_output=True, text=True, timeout=30)
     assert result.returncode == 1 and result.stdout == "", result
     return result.stderr
 
@@ -116,74 +117,74 @@ def payload(number):
     return struct.pack(">Q", number) * 64
 
 
-def records_of_a(numbers):
-    return b"".join(b"IU A 00 BHZ D\n" + payload(number) for number in numbers)
+def record(number, code="A", network="IU"):
+    return f"{network} {code} 00 BHZ D\n".encode() + payload(number)
 
 
-def feed(records):
-    """Feeds pairs of a station and a number, and returns once the server has taken them all."""
-    with connect(FEED_PORT) as connection:
-        with connection.makefile("wb", 1 << 16) as out:
-            for station, number in records:
-                out.write(f"IU {station} 00 BHZ D\n".encode() + payload(number))
+def records(numbers, code="A"):
+    return b"".join(record(number, code) for number in numbers)
+
+
+def open_feed(data, last_line=b""):
+    """Sends on a new connection, and returns that. `data` is bytes, or an iterator of bytes if
+    there's too much to make in advance."""
+    connection = connect(FEED_PORT)
+    with connection.makefile("wb", 1 << 16) as out:
+        out.writelines([data] if isinstance(data, bytes) else data)
+        out.write(last_line)
+    return connection
+
+
+def feed(data, replies=b""):
+    """Closes only its sending side, and reads until the server has taken it all and closed."""
+    with open_feed(data) as connection, connection.makefile("rb") as incoming:
         connection.shutdown(socket.SHUT_WR)
-        assert connection.recv(100) == b""
+        assert incoming.read() == replies
 
 
-def feed_and_sync(numbers):
-    with connect(FEED_PORT) as connection:
-        for at in range(0, len(numbers), 10_000):
-            connection.sendall(records_of_a(numbers[at:at + 10_000]))
-        connection.sendall(b"SYNC\n")
-        assert connection.recv(100) == b"OK\n"
-
-
-def feed_until_ok(data=b""):
-    """A new feed's OK comes after the records of all the feeds that have closed."""
-    with connect(FEED_PORT) as connection:
-        connection.sendall(data + b"SYNC\n")
-        assert connection.recv(100) == b"OK\n"
-
-
-def send_and_close(data):
-    with connect(FEED_PORT) as connection:
-        connection.sendall(data)
-
-
-def replies_to(data):
-    """Sends on a new connection, closes only its sending side, and reads to the end."""
-    with connect(FEED_PORT) as connection, connection.makefile("rb") as replies:
-        connection.sendall(data)
-        connection.shutdown(socket.SHUT_WR)
-        return replies.read()
+def feed_and_sync(data=b"", reply=b"OK\n"):
+    """Stays open until its SYNC is answered. An OK also covers all the feeds that have closed."""
+    with open_feed(data, b"SYNC\n") as connection:
+        assert connection.recv(100) == reply
 
 
 @contextlib.contextmanager
-def flood(count=None):
-    """Feeds that many records of IU F on one connection, or else goes on until the block ends.
-    Its value is a function that says how many it has written."""
+def flood(connection, burst, times=None):
+    """Sends `burst` from another thread that many times, or else until the block ends. Its value is
+    a function that says how many it has sent."""
     def send():
-        nonlocal written
-        burst = b"".join(b"IU F 00 BHZ D\n" + payload(n) for n in range(2000))
-        while written < count if count else not is_done.is_set():
+        nonlocal sent
+        while sent < times if times else not is_done.is_set():
             connection.sendall(burst)
-            written += 2000
-        connection.sendall(b"SYNC\n")
-        assert connection.recv(100) == b"OK\n"
+            sent += 1
 
-    is_done, written = threading.Event(), 0
-    with connect(FEED_PORT) as connection, concurrent.futures.ThreadPoolExecutor() as pool:
+    is_done, sent = threading.Event(), 0
+    with concurrent.futures.ThreadPoolExecutor() as pool:
         flooder = pool.submit(send)
         try:
-            yield lambda: written
+            yield lambda: sent
         finally:
             is_done.set()
         flooder.result()
 
 
+@contextlib.contextmanager
+def flooding_feed(count=None):
+    """Floods a new feed with that many records of IU F, or else until the block ends, and expects
+    an OK for them. Its value is a function that says how many it has sent."""
+    burst_size = 2000
+    burst, times = records(range(burst_size), "F"), count // burst_size if count else None
+    with connect(FEED_PORT) as connection:
+        with flood(connection, burst, times) as bursts:
+            yield lambda: bursts() * burst_size
+        connection.sendall(b"SYNC\n")
+        assert connection.recv(100) == b"OK\n"
+
+
 # Clients
 
 def subscribe(commands, half_close=False):
+    """Goes through a handshake in which each command is accepted, and returns what follows END."""
     with connect(PORT) as connection:
         replies = connection.makefile("rb")
         for at in range(0, len(commands), 1000):
@@ -200,27 +201,45 @@ def sequence(number):
     return f"{(FIRST + number) % MODULUS:06X}"
 
 
+def packet(number, payload_number):
+    return b"SL" + sequence(number).encode() + payload(payload_number)
+
+
 def expect_packets(replies, numbers):
     for number in numbers:
-        assert replies.read(520) == b"SL" + sequence(number).encode() + payload(number), number
+        assert replies.read(520) == packet(number, number), number
 
 
 def expect_fetch(start, numbers):
+    """Fetches the records of IU A from `start` on."""
     with subscribe(["STATION A IU", f"FETCH {sequence(start)}"]) as replies:
         expect_packets(replies, numbers)
         assert replies.read() == b"END"
 
 
 def catalog():
+    """Returns the station codes that CAT lists."""
     with connect(PORT) as connection, connection.makefile("r") as replies:
         connection.sendall(b"CAT\rBYE\r")
         return replies.read().split()[1::2]
 
 
-def expect_span(code, begin, end):
+def read_stations(replies):
+    """Reads the reply to INFO STATIONS, and returns each station's attributes."""
+    document, header = b"", None
+    while header != b"SLINFO  ":
+        header, miniseed = replies.read(8), replies.read(512)
+        document += miniseed[64:64 + struct.unpack(">H", miniseed[30:32])[0]]
+    return [station.attrib for station in xml.fromstring(document)]
+
+
+def listed_stations():
     with connect(PORT) as connection, connection.makefile("rb") as replies:
         connection.sendall(b"INFO STATIONS\rBYE\r")
-        packets = replies.read()
-    document = b"".join(packets[at + 72:at + 520] for at in range(0, len(packets), 520)).decode()
-    span = f'begin_seq="{sequence(begin)}" end_seq="{sequence(end)}"'
-    assert f'"{code}" network="IU" description="" {span}' in document, document
+        return read_stations(replies)
+
+
+def expect_span(code, begin, end):
+    [station] = [station for station in listed_stations() if station["name"] == code]
+    assert (station["network"], station["description"]) == ("IU", ""), station
+    assert (station["begin_seq"], station["end_seq"]) == (sequence(begin), sequence(end)), station

@@ -5,7 +5,7 @@ import os
 import time
 
 from harness import (
-    FEED_PORT, connect, contents, expect_packets, feed, feed_and_sync, new_folder, records_of_a,
+    FEED_PORT, connect, contents, expect_packets, feed, feed_and_sync, new_folder, record, records,
     run, server, skip_without_strace, slow_disk, subscribe)
 
 
@@ -21,11 +21,11 @@ def expect_no_ok(process, data, meanwhile=lambda: None):
 def nothing_is_acknowledged_or_sent_after_the_newest_segment_is_cut():
     with new_folder() as folder:
         with server(folder, stop=None) as process, subscribe(["STATION A IU"]) as replies:
-            feed_and_sync(range(20))
+            feed_and_sync(records(range(20)))
             expect_packets(replies, range(20))
             [segment] = folder.glob("*.segment")
             os.truncate(segment, 3000)
-            expect_no_ok(process, records_of_a(range(20, 25)))
+            expect_no_ok(process, records(range(20, 25)))
             assert replies.read() == b""
         assert segment.name in process.log
 
@@ -35,21 +35,21 @@ def a_folder_that_takes_the_place_of_a_running_servers_is_left_alone():
         with new_folder() as parent:
             given, own, other = parent / "D", parent / "A", parent / "B"
             with server(other):
-                feed(("B", n) for n in range(count))
+                feed(records(range(count), "B"))
             before = contents(other)
             if is_link:
                 own.mkdir()
                 given.symlink_to("A")
 
             with server(given, stop=None) as process:
-                feed_and_sync(range(10))
+                feed_and_sync(records(range(10)))
                 if is_link:
                     given.unlink()
                     given.symlink_to("B")
                 else:
                     given.rename(own)
                     other.rename(given)
-                expect_no_ok(process, records_of_a([10]))
+                expect_no_ok(process, record(10))
 
             assert f'{given}" no longer leads' in process.log and contents(given) == before
             with server(own) as process:
@@ -65,9 +65,9 @@ def a_cut_in_the_middle_of_a_save_is_noticed():
     for call, count in [("pwrite64", 20), ("fsync", 20), ("fsync", 4096)]:
         with new_folder() as folder:
             with server(folder):
-                feed_and_sync(range(count))
+                feed_and_sync(records(range(count)))
             with server(folder, stop=None, disk=slow_disk(500, call)) as process:
-                expect_no_ok(process, records_of_a([count]), cut)
+                expect_no_ok(process, record(count), cut)
             assert "tremor.0000000000.segment" in process.log
 
 

@@ -5,16 +5,16 @@ import random
 import socket
 
 from harness import (
-    FEED_PORT, connect, expect_fetch, expect_packets, expect_span, feed_until_ok, file_limit, flood,
-    new_folder, payload, records_of_a, replies_to, run, send_and_close, server, skip_without_strace,
+    FEED_PORT, connect, expect_fetch, expect_packets, expect_span, feed, feed_and_sync, file_limit,
+    flooding_feed, new_folder, open_feed, record, records, run, server, skip_without_strace,
     slow_disk, subscribe)
 
 
 def a_slow_disk_turns_no_feed_away():
     with new_folder() as folder, server(folder, "--records 256", disk=slow_disk(200)):
         for n in range(4000):
-            send_and_close(records_of_a([n]))
-        feed_until_ok()
+            open_feed(record(n)).close()
+        feed_and_sync()
         expect_span("A", 4000 - 256, 4000)
         expect_fetch(4000 - 256, range(4000 - 256, 4000))
 
@@ -23,14 +23,14 @@ def feeds_that_send_sync_and_close_take_no_place():
     with new_folder() as folder, contextlib.ExitStack() as stack:
         process = stack.enter_context(server(folder, disk=slow_disk(30)))
         for n in range(1000):
-            send_and_close(records_of_a([n]) + b"SYNC\n")
-        assert replies_to(b"IU B 00 BHZ D\n" + payload(0) + b"SYNC\n") == b"OK\n"
+            open_feed(record(n) + b"SYNC\n").close()
+        feed(record(0, "B") + b"SYNC\n", b"OK\n")
         expect_fetch(0, range(1000))
         assert "feed" not in process.read_log()
 
         for _ in range(100):
             stack.enter_context(connect(FEED_PORT))
-        assert replies_to(b"SYNC\n") == b"ERROR busy\n"
+        feed(b"SYNC\n", b"ERROR busy\n")
 
 
 def draw_a_crowd(draw, sending, stack):
@@ -40,8 +40,8 @@ def draw_a_crowd(draw, sending, stack):
     for _ in range(200):
         size, syncs = draw.choice([0, 1, 1, 1, 2, 40]), draw.choice([0, 1, 1, 3])
         ending = draw.choices(["closes", "closes its side", "stays open"], [20, 10, 1])[0]
-        connection = stack.enter_context(connect(FEED_PORT))
-        connection.sendall(records_of_a(range(count, count + size)) + b"SYNC\n" * syncs)
+        data = records(range(count, count + size)) + b"SYNC\n" * syncs
+        connection = stack.enter_context(open_feed(data))
         is_busy = sending == 100
         if not is_busy:
             count += size
@@ -69,7 +69,7 @@ def only_100_open_sending_sides_turn_a_feed_away_and_the_rest_arrive_in_order():
             packets = stack.enter_context(subscribe(["STATION A IU"]))
             for _ in range(quiet):
                 stack.enter_context(connect(FEED_PORT))
-            with flood() if floods else contextlib.nullcontext():
+            with flooding_feed() if floods else contextlib.nullcontext():
                 count, expected = draw_a_crowd(draw, quiet + floods, stack)
                 expect_packets(packets, range(count))
                 for connection, replies in expected:
