@@ -13,7 +13,6 @@ import signal
 import socket
 import struct
 import subprocess
-import sys
 import tempfile
 import threading
 import time
@@ -27,17 +26,17 @@ FIRST = MODULUS - 1000  # so that every long run wraps around
 
 # Running checks
 
-def run(checks):
-    for check in checks:
+def run(checks, needing_strace=()):
+    """Without strace, this runs the other checks, and then reports which ones it skipped."""
+    has_strace = shutil.which("strace")
+    for check in [*checks, *needing_strace] if has_strace else checks:
         began = time.monotonic()
         check()
         print(f"{time.monotonic() - began:.1f} s: {check.__name__}", flush=True)
 
-
-def skip_without_strace():
-    if not shutil.which("strace"):
-        pathlib.Path(os.environ["SKIP_FILE"]).write_text("strace is needed to slow the disk")
-        sys.exit()
+    if needing_strace and not has_strace:
+        names = ", ".join(check.__name__ for check in needing_strace)
+        pathlib.Path(os.environ["SKIP_FILE"]).write_text(f"strace is needed for {names}")
 
 
 # The server

@@ -6,7 +6,7 @@ import time
 
 from harness import (
     FEED_PORT, connect, contents, expect_packets, feed, feed_and_sync, new_folder, record, records,
-    run, server, skip_without_strace, slow_disk, subscribe)
+    run, server, slow_disk, subscribe)
 
 
 def expect_no_ok(process, data, meanwhile=lambda: None):
@@ -71,9 +71,9 @@ def a_cut_in_the_middle_of_a_save_is_noticed():
             assert "tremor.0000000000.segment" in process.log
 
 
-skip_without_strace()
 run([
     nothing_is_acknowledged_or_sent_after_the_newest_segment_is_cut,
     a_folder_that_takes_the_place_of_a_running_servers_is_left_alone,
+], needing_strace=[
     a_cut_in_the_middle_of_a_save_is_noticed,
 ])

@@ -6,8 +6,7 @@ import socket
 
 from harness import (
     FEED_PORT, connect, expect_fetch, expect_packets, expect_span, feed, feed_and_sync, file_limit,
-    flooding_feed, new_folder, open_feed, record, records, run, server, skip_without_strace,
-    slow_disk, subscribe)
+    flooding_feed, new_folder, open_feed, record, records, run, server, slow_disk, subscribe)
 
 
 def a_slow_disk_turns_no_feed_away():
@@ -76,8 +75,7 @@ def only_100_open_sending_sides_turn_a_feed_away_and_the_rest_arrive_in_order():
                     assert connection.makefile("rb").read() == replies, seed
 
 
-skip_without_strace()
-run([
+run([], needing_strace=[
     a_slow_disk_turns_no_feed_away,
     feeds_that_send_sync_and_close_take_no_place,
     only_100_open_sending_sides_turn_a_feed_away_and_the_rest_arrive_in_order,
