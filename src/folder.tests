@@ -232,7 +232,8 @@ type Step = feed(Site, count: Few) | forget(Site) | restart(size: Few)
 
 fn Site.code(self) -> Text { @name.upper_ascii() }
 
-// The model is from the ticket and NOTES.md. Each start has another first number.
+// A station that's fed again is listed last, and goes on from its old numbers. Each start has
+// another first number, which only a station that the folder has never had may take.
 test "over any feeding and forgetting, it has the list, records and numbers that a model says" (
   steps: List<Step>,
 ) {

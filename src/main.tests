@@ -5,50 +5,15 @@ import server/scenarios {
   checkpoint, send_sigterm, wait, write_bytes, write_bytes_until, connect_to, close,
 }
 import ./samples { payload }
+import ./scenes/helpers {
+  arguments_with, ask, ask_info, expect_fetch, feed_and_sync, feed_records, gaps_logged, hang_up,
+  ids_in, info_text, labeled, listed_stations, packets, receive, restart, send, subscribe,
+  with_server,
+}
 
 with scenarios
 
 const greeting = "SeedLink v3.0 (Tremor Station)\r\nTremor Station Stream Server\r\n"
-
-fn with_server(options: Str = "--first-sequence 0", scenario: fn()) {
-  arguments = "--listen 127.0.0.1:8090 --feed-port 9000 {options}"
-  scenarios.run(main, settings: arguments.words().list(), () => {
-    connect_to("feed", 9000)
-    scenario()
-  })
-}
-
-// Sends text on the named connection, which stays open, and returns what arrives within a second.
-fn send(client: Str, text: Str) -> Text { write_bytes(client, text, 1s).bytes().utf8_lossy() }
-
-fn labeled(label: Str, id: Int) -> List<u8> { concat([label, "\n", payload(id)]) }
-
-// Feeds a record for each id, all with the same label.
-fn feed_records(label: Str, ids: [Int]) {
-  reply = write_bytes("feed", ids.flat_map(id => labeled(label, id)), 100ms)
-  expect reply.bytes().is_empty() and not reply.is_closed()
-}
-
-// Sends a handshake's commands, which commas separate here, and expects each to be accepted.
-fn ask(client: Str, commands: Str) {
-  for line in commands.split(',') { expect send(client, "{line}\r") == "OK\r\n" }
-}
-
-// Goes through a whole handshake, and returns what arrives after its END.
-fn subscribe(client: Str, commands: Str) -> List<u8> {
-  ask(client, commands)
-  write_bytes(client, "END\r", 1s).bytes()
-}
-
-fn receive(client: Str) -> List<u8> { write_bytes(client, [], 1s).bytes() }
-
-// Returns the packets for words such as "00001A:7", which gives a sequence number and a record's
-// id.
-fn packets(words: Str) -> List<u8> {
-  words.words().list().flat_map(word => {
-    concat(["SL", word[..6], payload(word[7..].to_int() else panic("not an id"))])
-  })
-}
 
 test "a command may end with CR, LF or both, and may arrive in pieces" {
   with_server(() => {
@@ -379,10 +344,6 @@ test "a client can resume from either side of the wrap to zero" {
   })
 }
 
-fn gaps_logged(since: scenarios.Checkpoint) -> List<Text> {
-  since.log_lines().filter(line => line.starts_with("gap"))
-}
-
 test "from a number that isn't buffered, the gap is logged and the oldest match comes first" {
   with_server("--first-sequence 16777213 --records 3", () => {
     since = checkpoint()
@@ -514,21 +475,6 @@ test "the generator carries on after the clock is set" {
   })
 }
 
-// Returns the XML in INFO packets, after checking their headers.
-fn info_text(bytes: [u8], channel: Str = "INF") -> Text {
-  var text = ""
-  for at in 0..bytes.size by 520 {
-    expect bytes[at..at + 8] == if at + 520 < bytes.size { "SLINFO *" } else { "SLINFO  " }
-    record = bytes[at + 8..at + 520]
-    expect record[15..18] == channel
-    text.add(record[64..64 + Int(record.be16(30) else panic("too short"))].utf8_lossy())
-  }
-
-  text
-}
-
-fn ask_info(level: Str) -> List<u8> { write_bytes("a", "INFO {level}\r", 1s).bytes() }
-
 test "INFO describes the server and its stations" {
   with_server("--first-sequence 16777215 --records 5", () => {
     for code in ["A", "B", "C", "D"] { feed_records("IU {code} 00 BHZ D", [1, 2]) }
@@ -555,14 +501,6 @@ test "INFO is answered between packets, as a keepalive, and part of one doesn't 
     wait(5m)
     feed_records("IU ANMO 00 BHZ D", [2])
     expect receive("a") == packets("000001:2")
-  })
-}
-
-fn ids_in(bytes: [u8]) -> List<Int> {
-  bytes.chunks(520).map(packet => {
-    id = Int(packet.be32(8) else panic("too short"))
-    expect packet[8..] == payload(id)
-    id
   })
 }
 
@@ -629,45 +567,7 @@ test "clients that resume while two feeds race all see the same records in the s
   })
 }
 
-fn arguments_with(options: Str) -> List<Text> {
-  "--listen 127.0.0.1:8090 --feed-port 9000 {options}".words().map(word => copy word)
-}
-
-// Starts the server again, by SIGTERM if it's still running, and returns a checkpoint before that.
-fn restart(options: Str) -> scenarios.Checkpoint {
-  since = checkpoint()
-  scenarios.start(arguments_with(options))
-  hang_up("feed")
-  hang_up("a")
-  since
-}
-
-// Closes the named connection, whether or not it's open.
-fn hang_up(name: Str) {
-  _ = write_bytes(name, [], 0s)
-  close(name)
-}
-
-fn sync_feed() { expect send("feed", "SYNC\n") == "OK\n" }
-
-fn expect_fetch(code: Str, from: Str, expected: Str) {
-  hang_up("a")
-  expect subscribe("a", "STATION {code} IU,FETCH {from}") == concat([packets(expected), "END"])
-  close("a")
-}
-
-// Returns each station that INFO lists, as in "ANMO:000001-000005".
-fn listed_stations() -> Text {
-  elements = info_text(ask_info("STATIONS")).split_text("<station ").list()[1..]
-  elements
-    .map(element => {
-      values = element.split('"').list()
-      "{values[1]}:{values[7]}-{values[9]}"
-    })
-    .join(" ")
-}
-
-test "the ticket's cases 1 to 4: records, numbers and the size last from run to run" {
+test "records, numbers and the buffer's size last from run to run" {
   with_server("--data D --records 5 --first-sequence 16777214", () => {
     feed_records("IU KONO 00 BHZ D", [11])
     feed_records("IU ANMO 00 BHZ D", [1, 2, 3, 4])
@@ -694,7 +594,7 @@ test "the ticket's cases 1 to 4: records, numbers and the size last from run to 
     expect gaps_logged(since).size == 1
 
     feed_records("IU KONO 00 BHZ D", [13])
-    sync_feed()
+    expect feed_and_sync("feed", [])
     scenarios.kill()
     since = restart("--data D")
     expect_fetch("KONO", "FFFFFF", "FFFFFF:13")
@@ -714,7 +614,7 @@ test "generated records come back too" {
 test "without --data, nothing is written" {
   with_server(() => {
     feed_records("IU ANMO 00 BHZ D", [1])
-    sync_feed()
+    expect feed_and_sync("feed", [])
     send_sigterm()
     expect scenarios.count_writes_containing("ANMO") == 0
   })
@@ -856,12 +756,6 @@ test "a start on a damaged folder names the file, and exits with 1" {
   })
 }
 
-// Feeds `ids` to ANMO with a SYNC after them, and returns true if that's answered.
-fn feed_and_sync(feed_name: Str, ids: [Int]) -> Bool {
-  bytes = concat([ids.flat_map(id => labeled("IU ANMO 00 BHZ D", id)), "SYNC\n"])
-  write_bytes(feed_name, bytes, 1s).bytes() == "OK\n"
-}
-
 test "whatever fails, what a feed or a client was told still holds" {
   with_server("--data D --first-sequence 16777215 --records 20", () => {
     connect_to("feed-2", 9000)
@@ -917,7 +811,7 @@ fn folder_bytes() -> List<List<u8>> {
   })
 }
 
-test "the cases 1 to 4 of --forget: a station stays unlisted, and the others are as they were" {
+test "a forgotten station stays unlisted through restarts, and the others are as they were" {
   with_server("--data D --records 3 --first-sequence 16777214", () => {
     for name in ["IU AMNO", "IU KONO", "GE WLF"] { feed_records("{name} 00 BHZ D", [9]) }
     feed_records("IU ANMO 00 BHZ D", [1, 2, 3])
