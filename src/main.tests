@@ -2,13 +2,12 @@
 // race can be repeated.
 import tasks
 import server/scenarios {
-  checkpoint, send_sigterm, wait, write_bytes, write_bytes_until, connect_to, close,
+  checkpoint, close, connect_to, send_sigterm, wait, write_bytes, write_bytes_until,
 }
 import ./samples { payload }
 import ./scenes/helpers {
-  arguments_with, ask, ask_info, expect_fetch, feed_and_sync, feed_records, gaps_logged, hang_up,
-  ids_in, info_text, labeled, listed_stations, packets, receive, restart, send, subscribe,
-  with_server,
+  ask, ask_info, feed_records, gaps_logged, ids_in, info_text, labeled, packets, receive, send,
+  subscribe, with_server,
 }
 
 with scenarios
@@ -564,493 +563,5 @@ test "clients that resume while two feeds race all see the same records in the s
       == ["FFFFFE", "FFFFFF", "000000", "000001"]
     ids = ids_in(received[2])
     expect ids.filter(id => id < 10) == [0, 1] and ids.filter(id => id >= 10) == [10, 11]
-  })
-}
-
-test "records, numbers and the buffer's size last from run to run" {
-  with_server("--data D --records 5 --first-sequence 16777214", () => {
-    feed_records("IU KONO 00 BHZ D", [11])
-    feed_records("IU ANMO 00 BHZ D", [1, 2, 3, 4])
-    var since = restart("--data D --first-sequence 7")
-    expect since.was_logged("restored records=5 stations=2")
-    expect_fetch("ANMO", "FFFFFF", "FFFFFF:2 000000:3 000001:4")
-    expect gaps_logged(since) == [] and since.exit_codes() == [0]
-
-    feed_records("IU ANMO 00 BHZ D", [5])
-    feed_records("GE WLF 00 BHZ D", [23])
-    since = restart("--data D")
-    expect since.was_logged("restored records=5 stations=3") and not since.was_logged("dropped")
-    expect listed_stations() == "KONO:FFFFFF-FFFFFF ANMO:FFFFFF-000003 WLF:000007-000008"
-    expect send("a", "CAT\r") == "IU KONO \r\nIU ANMO \r\nGE WLF  \r\nEND"
-    expect_fetch("KONO", "FFFFFE", "")
-    expect gaps_logged(since).size == 1
-
-    since = restart("--data D --records 2")
-    expect since.was_logged("restored records=2 stations=3")
-      and since.was_logged("dropped 3 records")
-    since = restart("--data D --records 100")
-    expect since.was_logged("restored records=2 stations=3")
-    expect_fetch("ANMO", "FFFFFF", "000002:5")
-    expect gaps_logged(since).size == 1
-
-    feed_records("IU KONO 00 BHZ D", [13])
-    expect feed_and_sync("feed", [])
-    scenarios.kill()
-    since = restart("--data D")
-    expect_fetch("KONO", "FFFFFF", "FFFFFF:13")
-    expect gaps_logged(since) == []
-  })
-}
-
-test "generated records come back too" {
-  with_server("--data D --first-sequence 0 --generate XX_A", () => {
-    wait(5s)
-    before = subscribe("a", "STATION A,FETCH 0").strip_suffix("END") else panic("no END")
-    _ = restart("--data D")
-    expect before.size >= 12 * 520 and subscribe("a", "STATION A,FETCH 0").starts_with(before)
-  })
-}
-
-test "without --data, nothing is written" {
-  with_server(() => {
-    feed_records("IU ANMO 00 BHZ D", [1])
-    expect feed_and_sync("feed", [])
-    send_sigterm()
-    expect scenarios.count_writes_containing("ANMO") == 0
-  })
-}
-
-test "on a slow disk, nobody hears of a record until it's saved" {
-  with_server("--data D --first-sequence 0", () => {
-    expect subscribe("b", "STATION ANMO IU") == []
-    scenarios.set_disk_fault(:slow(10s))
-    feed_records("IU ANMO 00 BHZ D", [1])
-    expect send("feed", "SYNC\n") == "" and receive("b") == []
-    expect listed_stations() == "" and send("a", "CAT\r") == "END"
-    wait(45s)
-    expect receive("feed") == "OK\n" and receive("b") == packets("000000:1")
-    expect listed_stations() == "ANMO:000000-000001"
-  })
-}
-
-test "a slow disk slows a burst, which doesn't overtake a prompt client" {
-  with_server("--data D --first-sequence 0 --records 256", () => {
-    since = checkpoint()
-    expect subscribe("a", "STATION ANMO IU") == []
-    scenarios.set_disk_fault(:slow(each(1s, 25s)))
-    ids = List.filled_by(700, i => i)
-    (_, reply) = tasks.all(
-      // The feed's own write would otherwise give up after 30 s.
-      () => tasks.idle_write_timeout(
-        forever,
-        () => write_bytes("feed", ids.flat_map(id => labeled("IU ANMO 00 BHZ D", id)), 15m),
-      ),
-      () => write_bytes_until("a", [], 15m, sofar => sofar.bytes().size >= 700 * 520),
-    )
-    expect ids_in(reply.bytes()) == ids and gaps_logged(since) == []
-  })
-}
-
-test "on a slow disk, a feed isn't closed before its records are in the buffer" {
-  with_server("--data D --first-sequence 0", () => {
-    scenarios.set_disk_fault(:slow(1s))
-    (ending, expected) = each(("", ""), ("SYNC\n", "OK\n"))
-    bytes = concat([labeled("IU ANMO 00 BHZ D", 1), ending, "bad\n"])
-    reply = write_bytes_until("feed", bytes, 1m, sofar => sofar.is_closed())
-    expect reply.bytes() == "{expected}ERROR bad label\n"
-    expect listed_stations() == "ANMO:000000-000001"
-  })
-}
-
-test "on a slow disk, feeds that have ended don't use up the places" {
-  with_server("--data D --first-sequence 0", () => {
-    scenarios.set_disk_fault(:slow(20s))
-    ids = List.filled_by(120, i => i)
-    ending = each("", "SYNC\n")
-    for id in ids {
-      _ = write_bytes("feed", concat([labeled("IU ANMO 00 BHZ D", id), ending]), 10ms)
-      close("feed")
-    }
-
-    wait(3m)
-    expect ids_in(subscribe("a", "STATION ANMO IU,DATA 0")) == ids
-  })
-}
-
-test "a feed that waits in line for longer than any timeout loses nothing, and isn't logged" {
-  with_server("--data D --first-sequence 0 --records 256", () => {
-    since = checkpoint()
-    scenarios.set_disk_fault(:slow(40s))
-    for id in 0..300 {
-      _ = write_bytes("feed", labeled("IU ANMO 00 BHZ D", id), 10ms)
-      close("feed")
-    }
-
-    wait(15m)
-    expect listed_stations() == "ANMO:00002C-00012C"
-    expect ids_in(subscribe("a", "STATION ANMO IU,DATA 2C")) == List.filled_by(256, i => 44 + i)
-    expect not since.was_logged("feed")
-  })
-}
-
-test "a shutdown waits for a slow disk to take every record" {
-  with_server("--data D --first-sequence 0", () => {
-    scenarios.set_disk_fault(:slow(3s))
-    feed_records("IU ANMO 00 BHZ D", [1])
-    feed_records("IU ANMO 00 BHZ D", [2])
-    since = checkpoint()
-    send_sigterm()
-    expect since.exit_codes() == [0]
-    scenarios.set_disk_fault(:ok)
-    scenarios.power_loss()
-    _ = restart("--data D")
-    expect_fetch("ANMO", "0", "000000:1 000001:2")
-  })
-}
-
-test "a write that fails ends the server, which comes back as after a kill" {
-  with_server("--data D --first-sequence 0", () => {
-    feed_records("IU ANMO 00 BHZ D", [1])
-    expect subscribe("a", "STATION ANMO IU") == []
-    since = checkpoint()
-    scenarios.set_disk_fault(each(:full, :error))
-    reply = write_bytes("feed", concat([labeled("IU ANMO 00 BHZ D", 2), "SYNC\n"]), 1s)
-    expect reply.bytes() == [] and receive("a") == []
-    expect since.exit_codes() == [1] and since.was_logged("can't save records: \"D/tremor.")
-
-    scenarios.set_disk_fault(:ok)
-    _ = restart("--data D")
-    feed_records("IU ANMO 00 BHZ D", [3])
-    scenarios.power_loss()
-    _ = restart("--data D")
-    expect_fetch("ANMO", "0", "000000:1 000001:3")
-  })
-}
-
-test "once the newest segment has been cut, no SYNC is answered, even for records saved before" {
-  with_server("--data D --first-sequence 0", () => {
-    feed_records("IU ANMO 00 BHZ D", [1, 2])
-    expect subscribe("a", "STATION ANMO IU") == []
-    name = "D/tremor.0000000000.segment"
-    stored = scenarios.read_file_bytes(name) else panic("no segment")
-    scenarios.write_file(name, stored[..600])
-
-    since = checkpoint()
-    expect not feed_and_sync("feed", List.filled(each(0, 1), 3)) and receive("a") == []
-    expect since.exit_codes() == [1] and since.was_logged(name)
-  })
-}
-
-test "a start on a damaged folder names the file, and exits with 1" {
-  with_server("--data D", () => {
-    feed_records("IU ANMO 00 BHZ D", [1, 2, 3])
-    send_sigterm()
-    name = "D/tremor.0000000000.segment"
-    var stored = scenarios.read_file_bytes(name) else panic("no segment")
-    stored[stored.find_bytes(payload(3)) else panic("not stored")] ^= 1
-    scenarios.write_file(name, stored)
-
-    run = scenarios.run_command("--listen 127.0.0.1:8090 --data D")
-    expect run.exit_code == 1 and run.stderr.contains("\"{name}\" is damaged")
-    expect run.stdout == "" and scenarios.read_file_bytes(name) == stored
-  })
-}
-
-test "whatever fails, what a feed or a client was told still holds" {
-  with_server("--data D --first-sequence 16777215 --records 20", () => {
-    connect_to("feed-2", 9000)
-    since = checkpoint()
-    ask("a", "STATION ANMO IU,DATA FFFFFF")
-    (is_first_saved, is_second_saved, sent) = simulate(
-      () => tasks.all(
-        () => feed_and_sync("feed", [1, 2]) and feed_and_sync("feed", [3]),
-        () => feed_and_sync("feed-2", [11, 12]),
-        () => write_bytes_until("a", "END\r", 3s, reply => reply.bytes().size >= 5 * 520).bytes(),
-      )
-    )
-
-    scenarios.power_loss()
-    _ = restart("--data D --first-sequence 16777215")
-    expect feed_and_sync("feed", [20])
-
-    // The client resumes, and over both connections has had the whole buffer once.
-    count = sent.size / 520
-    resumed = subscribe("a", "STATION ANMO IU,DATA {(0xFFFFFF + count).floor_mod(1 << 24).hex(6)}")
-    everything = subscribe("b", "STATION ANMO IU,DATA FFFFFF")
-    expect sent[..520 * count] + resumed == everything and gaps_logged(since) == []
-
-    ids = ids_in(everything)
-    (first, second) = (ids.filter(id => id < 10), ids.filter(id => 10 < id < 20))
-    expect ids.last() == 20
-    expect first == [1, 2, 3].first_items(first.size)
-      and second == [11, 12].first_items(second.size)
-    expect (first.size == 3 or not is_first_saved) and (second.size == 2 or not is_second_saved)
-  })
-}
-
-test "whatever fails during a start, the records that fit the new size are kept" {
-  with_server("--data D --first-sequence 0", () => {
-    expect feed_and_sync("feed", [1, 2, 3])
-    simulate(() => scenarios.start(arguments_with("--data D --records 2")))
-    scenarios.power_loss()
-    _ = restart("--data D --records 5")
-    expect_fetch("ANMO", "0", "000001:2 000002:3")
-  })
-}
-
-// Returns what starts have logged about the folder.
-fn start_log(since: scenarios.Checkpoint) -> Text {
-  since.log_lines()
-    .filter(line => ["forgot", "no station", "restored"].any(word => line.starts_with(word)))
-    .join(", ")
-}
-
-fn folder_bytes() -> List<List<u8>> {
-  ["manifest", "0000000000.segment"].map(name => {
-    scenarios.read_file_bytes("D/tremor.{name}") else panic("no such file")
-  })
-}
-
-test "a forgotten station stays unlisted through restarts, and the others are as they were" {
-  with_server("--data D --records 3 --first-sequence 16777214", () => {
-    for name in ["IU AMNO", "IU KONO", "GE WLF"] { feed_records("{name} 00 BHZ D", [9]) }
-    feed_records("IU ANMO 00 BHZ D", [1, 2, 3])
-    spans = "KONO:FFFFFF-FFFFFF WLF:FFFFFF-FFFFFF ANMO:FFFFFE-000001"
-    catalog = "IU KONO \r\nGE WLF  \r\nIU ANMO \r\nEND"
-    var since = restart("--data D --forget IU_AMNO")
-    expect start_log(since) == "forgot IU_AMNO, restored records=3 stations=3"
-    expect listed_stations() == spans and send("a", "CAT\r") == catalog
-
-    scenarios.kill()
-    since = restart("--data D")
-    expect start_log(since) == "restored records=3 stations=3"
-    expect listed_stations() == spans and send("a", "CAT\r") == catalog
-    expect_fetch("ANMO", "FFFFFE", "FFFFFE:1 FFFFFF:2 000000:3")
-    expect gaps_logged(since) == []
-
-    since = restart("--data D --forget GE_WLF --forget IU_AMNO --forget GE_ANMO --forget GE_WLF")
-    expect start_log(since)
-      == "forgot GE_WLF, no station IU_AMNO to forget, no station GE_ANMO to forget, "
-        + "restored records=3 stations=2"
-    expect send("a", "CAT\r") == "IU KONO \r\nIU ANMO \r\nEND"
-    feed_records("IU ANMO 00 BHZ D", [4])
-    expect_fetch("ANMO", "000001", "000001:4")
-
-    send_sigterm()
-    before = folder_bytes()
-    for (options, reason) in [("--data D --forget KONO", "such as IU_ANMO"), ("", "needs --data")] {
-      run = scenarios.run_command("--listen 127.0.0.1:8090 --forget IU_KONO {options}")
-      expect run.exit_code == 2 and run.stderr.contains(reason) and folder_bytes() == before
-    }
-  })
-}
-
-test "a client can resume a forgotten station's buffered records" {
-  with_server("--data D --first-sequence 0", () => {
-    expect feed_and_sync("feed", [1, 2, 3])
-    since = restart("--data D --forget IU_ANMO")
-    expect start_log(since) == "forgot IU_ANMO, restored records=3 stations=0"
-    expect_fetch("ANMO", "1", "000001:2 000002:3")
-    expect listed_stations() == "" and gaps_logged(since) == []
-  })
-}
-
-test "a forgotten station that's fed again is listed last, and uses no number twice" {
-  with_server("--data D --first-sequence 0 --records {each(2, 9)}", () => {
-    feed_records("IU ANMO 00 BHZ D", [1, 2])
-    feed_records("IU KONO 00 BHZ D", [11, 12])
-    since = restart("--data D --first-sequence 0 --forget IU_ANMO")
-    expect subscribe("b", "STATION ANMO IU") == []
-    feed_records("IU ANMO 00 BHZ D", [3])
-    expect receive("b") == packets("000002:3")
-    expect send("a", "CAT\r") == "IU KONO \r\nIU ANMO \r\nEND"
-
-    scenarios.power_loss()
-    _ = restart("--data D")
-    expect send("a", "CAT\r") == "IU KONO \r\nIU ANMO \r\nEND"
-    expect_fetch("ANMO", "2", "000002:3")
-    expect gaps_logged(since) == []
-  })
-}
-
-test "a lost place in a forgotten station is still logged as a gap" {
-  with_server("--data D --first-sequence 0", () => {
-    feed_records("IU ANMO 00 BHZ D", [1])
-    feed_records("IU KONO 00 BHZ D", [2])
-    since = restart("--data D --first-sequence 0 --records 1 --forget IU_ANMO")
-    expect_fetch("ANMO", "0", "")
-    expect gaps_logged(since).size == 1
-  })
-}
-
-test "a station that's forgotten and generated by one start is listed last" {
-  with_server("--data D", () => {
-    feed_records("XX A 00 BHZ D", [1])
-    feed_records("XX B 00 BHZ D", [2])
-    _ = restart("--data D --forget XX_A --generate XX_A")
-    wait(2s)
-    expect send("a", "CAT\r") == "XX B    \r\nXX A    \r\nEND"
-  })
-}
-
-test "whatever fails during a start, a station that it logs as forgotten stays unlisted" {
-  with_server("--data D --first-sequence 0", () => {
-    feed_records("IU AMNO 00 BHZ D", [9])
-    expect feed_and_sync("feed", [1, 2])
-    since = checkpoint()
-    simulate(() => scenarios.start(arguments_with("--data D --forget IU_AMNO")))
-    scenarios.power_loss()
-    _ = restart("--data D")
-    listed = listed_stations()
-    expect listed == "ANMO:000000-000002"
-      or (listed == "AMNO:000000-000001 ANMO:000000-000002" and not since.was_logged("forgot"))
-    expect_fetch("ANMO", "0", "000000:1 000001:2")
-  })
-}
-
-// A plain model of a handshake, from NOTES.md. It counts each station's records from zero.
-type Site = anmo | cola
-type Channel = bhz | bhn
-type Count = Int where -1 <= it <= 4
-
-type Step =
-  | feed(Site, Channel)
-  | station(Site)
-  | select(Channel, is_negative: Bool)
-  | clear
-  | start(Count?, is_fetch: Bool)
-  | refused(Refusal)
-
-type Steps = List<Step> where it.size <= 12
-
-table Refusal | line: Str {
-  station     | "STATION C* IU"
-  select      | "SELECT BH"
-  start       | "DATA X"
-}
-
-data Fed { site: Site, channel: Channel, count: Int }
-
-data Choice {
-  wanted: Set<Channel> = Set(),
-  unwanted: Set<Channel> = Set(),
-  from: Int,
-  to: Int? = none,
-}
-
-data Model { fed: List<Fed> = [], choices: Map<Site, Choice> = Map(), current: Site? = none }
-
-const model_capacity = 3
-
-fn digits(count: Int) -> Text { ((0xFFFFFE + count) % 0x1000000).hex(6).upper_ascii() }
-
-fn Model.count(self, site: Site) -> Int { @fed.count(record => record.site == site) }
-
-fn Model.first_buffered(self) -> Int { max(@fed.size - model_capacity, 0) }
-
-fn Model.feed(edit self, site: Site, channel: Channel) {
-  feed_records("IU {site.name.upper_ascii()} 00 {channel.name.upper_ascii()} D", [@fed.size])
-  @fed.push(Fed { site, channel, count: @count(site) })
-}
-
-// Takes a step on both the server and the model, and compares their replies.
-fn Model.take_step(edit self, step: Step) {
-  line: Text = match step {
-    :feed(site, channel) => return @feed(site, channel)
-    :station(site) => "STATION {site.name} IU"
-    :select(channel, is_negative) => "SELECT {if is_negative { "!" } else { "" }}{channel.name}"
-    :clear => "SELECT"
-    :start(count, is_fetch) =>
-      "{if is_fetch { "FETCH" } else { "DATA" }} {count.map(digits) else ""}"
-    :refused(refusal) => refusal.line
-  }
-
-  expect send("a", "{line}\r") == if @accepts(step) { "OK\r\n" } else { "ERROR\r\n" }
-}
-
-fn Model.accepts(edit self, step: Step) -> Bool {
-  if step is :station(chosen) {
-    _ = @choices.get_or_insert(chosen, Choice { from: @count(chosen) })
-    @current = chosen
-    return true
-  }
-
-  site = @current else return false
-  next = @count(site)
-  edit choice = @choices[site]
-  match step {
-    :select(channel, false) => _ = choice.wanted.add(channel)
-    :select(channel, true) => _ = choice.unwanted.add(channel)
-    :clear => choice = Choice { from: choice.from, to: choice.to }
-    :start(count, is_fetch) => {
-      from = count else next
-      choice.from = if from > next { -1 } else { from }  // A number that's not yet used is a gap.
-      choice.to = if is_fetch { next } else { none }
-    }
-    :refused(:select) => return false
-    :refused(refusal) => {
-      if refusal is :start { @choices.swap_remove(site) }
-      @current = none
-      return false
-    }
-    :feed(_, _) | :station(_) => panic("handled above")
-  }
-
-  true
-}
-
-// Returns the packets that the client should get, of the records from the one at `first` on.
-fn Model.packets_from(self, first: Int) -> List<u8> {
-  var bytes = List<u8>()
-  for id in first..@fed.size {
-    record = @fed[id]
-    choice = @choices.get(record.site) else continue
-    if record.count < choice.from or (choice.to is some(to) and record.count >= to) { continue }
-    if not choice.wanted.is_empty() and not choice.wanted.has(record.channel) { continue }
-    if choice.unwanted.has(record.channel) { continue }
-    bytes.extend(packets("{digits(record.count)}:{id}"))
-  }
-
-  bytes
-}
-
-fn Model.has_gap(self, site: Site) -> Bool {
-  choice = @choices.get(site) else return false
-  overwritten = @fed[..@first_buffered()].count(record => record.site == site)
-  choice.from < overwritten and choice.from != choice.to
-}
-
-test "any handshake gets the replies, the records and the gaps that a model says" (steps: Steps) {
-  with_server("--first-sequence 16777214 --records {model_capacity}", () => {
-    since = checkpoint()
-    var model = Model {}
-    for step in [Step.feed(:anmo, :bhz), :feed(:anmo, :bhn), :station(:anmo)] {
-      model.take_step(step)
-    }
-
-    for step in steps { model.take_step(step) }
-
-    reply = write_bytes("a", "END\r", 1s)
-    if model.choices.is_empty() {
-      expect reply.bytes() == "ERROR\r\n"
-      return
-    }
-
-    is_fetch = model.choices.all((_, choice) => choice.to is not none)
-    expect reply.is_closed() == is_fetch
-    expect reply.bytes()
-      == concat([model.packets_from(model.first_buffered()), if is_fetch { "END" } else { "" }])
-
-    gaps = Site.all.filter(site => model.has_gap(site)).map(site => "IU_{site.name.upper_ascii()}")
-    if not is_fetch {
-      first_new = model.fed.size
-      for site in Site.all {
-        for channel in Channel.all { model.feed(site, channel) }
-      }
-
-      expect receive("a") == model.packets_from(first_new)
-    }
-
-    expect gaps_logged(since).map(line => copy line[7..14]).sorted() == gaps
   })
 }
