@@ -43,8 +43,9 @@ def run(checks, needing_strace=()):
 
 def command_line(folder, options, port):
     data = ["--data", folder] if folder else []
-    common = f"--listen 127.0.0.1:{port} --feed-port {port + 1} --first-sequence {FIRST}"
-    return [os.environ["PROGRAM"], *data, *common.split(), *options.split()]
+    ports = ["--listen", f"127.0.0.1:{port}", "--feed-port", str(port + 1)]
+    first = [] if "--first-sequence" in options else ["--first-sequence", str(FIRST)]
+    return [os.environ["PROGRAM"], *data, *ports, *first, *options.split()]
 
 
 @contextlib.contextmanager
@@ -76,11 +77,15 @@ def server(folder=None, options="", stop=signal.SIGTERM, gaps=0, port=PORT, disk
         assert process.log.count("gap in") == gaps, process.log[:2000]
 
 
-def refusal(folder, options="", port=PORT):
-    """Expects a start to fail, and returns its log."""
-    result = subprocess.run(
+def run_to_exit(folder, options="", port=PORT):
+    return subprocess.run(
         command_line(folder, options, port), capture_output=True, text=True, timeout=30)
-    assert result.returncode == 1 and result.stdout == "", result
+
+
+def refusal(folder, options="", port=PORT, exit_code=1):
+    """Expects a start to fail before it listens, and returns its log."""
+    result = run_to_exit(folder, options, port)
+    assert result.returncode == exit_code and result.stdout == "", result
     return result.stderr
 
 

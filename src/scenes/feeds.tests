@@ -1,8 +1,17 @@
 // The feed's port: labels, SYNC, the limit on feeds, and how a feed ends.
-import server/scenarios { checkpoint, close, connect_to, wait, write_bytes }
-import ./helpers { feed_records, ids_in, labeled, packets, receive, send, subscribe, with_server }
+import server/scenarios { checkpoint, close, connect_to, send_sigterm, wait, write_bytes }
+import ../samples { payload }
+import ./helpers {
+  feed_records, ids_in, labeled, packets, receive, restart, send, subscribe, with_server,
+}
 
 with scenarios
+
+const cut_off = "a feed was cut off, so its last records may be lost"
+
+fn logged_about_feeds(since: scenarios.Checkpoint) -> List<Text> {
+  since.log_lines().filter(line => line.contains("feed"))
+}
 
 test "a bad label closes the feed, and nothing after it is taken" {
   with_server(() => {
@@ -45,8 +54,7 @@ test "wherever a feed ends, its whole records are kept, and it's logged if any b
     wait(each(1s, 2m))  // Inside a record, the longer silence ends the connection.
     close("feed")
     expect ids_in(subscribe("a", "STATION ANMO IU,DATA 0")) == ids
-    expect since.log_lines().filter(line => line.contains("feed"))
-      == List.filled(min(left, 1), "a feed was cut off, so its last records may be lost")
+    expect logged_about_feeds(since) == List<Text>.filled(min(left, 1), cut_off)
   })
 }
 
@@ -163,5 +171,43 @@ test "a minute of silence ends a handshake, or a feed that's inside a record" {
     expect not write_bytes(name, [], 1s).is_closed()
     wait(10s)
     expect write_bytes(name, [], 1s).is_closed()
+  })
+}
+
+test "each refusal is logged once, in its own words, and not as a feed that was cut off" {
+  with_server("--data D --first-sequence 0", () => {
+    since = checkpoint()
+    for input in ["IU A\n", "x".repeat(100)] {
+      expect send("feed", input) == "ERROR bad label\n"
+      close("feed")
+    }
+
+    for i in 0..100 {
+      connect_to("feed-{i}", 9000)
+      _ = write_bytes("feed-{i}", [], 10ms)
+    }
+
+    expect send("feed", "SYNC\n") == "ERROR busy\n"
+    close("feed")
+    for i in 0..100 { close("feed-{i}") }
+    send_sigterm()
+    expect logged_about_feeds(since) == [
+      `closed a feed: "bad label"`,
+      "closed a feed: its label is too long",
+      "closed a feed: busy",
+    ]
+  })
+}
+
+test "a shutdown logs a feed that's inside a record as cut off, and keeps its whole records" {
+  with_server("--data D --first-sequence 0", () => {
+    whole = [1, 2].flat_map(id => labeled("IU A 00 BHZ D", id))
+    reply = write_bytes("feed", concat([whole, "SYNC\nIU A 00 BHZ D\n", payload(3)[..100]]), 1s)
+    expect reply.bytes() == "OK\n" and not reply.is_closed()
+
+    since = checkpoint()
+    send_sigterm()
+    expect since.exit_codes() == [0] and logged_about_feeds(since) == [cut_off]
+    expect restart("--data D --first-sequence 0").was_logged("restored records=2 stations=1")
   })
 }

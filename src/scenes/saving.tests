@@ -11,6 +11,13 @@ import ./helpers {
 
 with scenarios
 
+const first_segment = "D/tremor.0000000000.segment"
+
+fn cut_first_segment(size: Int) {
+  stored = scenarios.read_file_bytes(first_segment) else panic("no segment")
+  scenarios.write_file(first_segment, stored[..size])
+}
+
 test "records, numbers and the buffer's size last from run to run" {
   with_server("--data D --records 5 --first-sequence 16777214", () => {
     feed_records("IU KONO 00 BHZ D", [11])
@@ -175,13 +182,27 @@ test "once the newest segment has been cut, no SYNC is answered, even for record
   with_server("--data D --first-sequence 0", () => {
     feed_records("IU ANMO 00 BHZ D", [1, 2])
     expect subscribe("a", "STATION ANMO IU") == []
-    name = "D/tremor.0000000000.segment"
-    stored = scenarios.read_file_bytes(name) else panic("no segment")
-    scenarios.write_file(name, stored[..600])
+    cut_first_segment(600)
 
     since = checkpoint()
     expect not feed_and_sync("feed", List.filled(each(0, 1), 3)) and receive("a") == []
-    expect since.exit_codes() == [1] and since.was_logged(name)
+    expect since.exit_codes() == [1] and since.was_logged(first_segment)
+  })
+}
+
+test "an idle server goes on sending what it saved before a cut, which the next start refuses" {
+  with_server("--data D --first-sequence 0", () => {
+    ids = List.filled_by(20, i => i)
+    feed_records("IU A 00 BHZ D", ids)
+    expect feed_and_sync("feed", [])
+    cut_first_segment(3000)
+    expect_fetch("A", "0", ids.map(id => "{id.hex(6).upper_ascii()}:{id}").join(" "))
+
+    since = checkpoint()
+    send_sigterm()
+    expect since.exit_codes() == [0]
+    run = scenarios.run_command("--listen 127.0.0.1:8090 --data D --first-sequence 0")
+    expect run.exit_code == 1 and run.stderr.contains(first_segment)
   })
 }
 
@@ -189,14 +210,13 @@ test "a start on a damaged folder names the file, and exits with 1" {
   with_server("--data D", () => {
     feed_records("IU ANMO 00 BHZ D", [1, 2, 3])
     send_sigterm()
-    name = "D/tremor.0000000000.segment"
-    var stored = scenarios.read_file_bytes(name) else panic("no segment")
+    var stored = scenarios.read_file_bytes(first_segment) else panic("no segment")
     stored[stored.find_bytes(payload(3)) else panic("not stored")] ^= 1
-    scenarios.write_file(name, stored)
+    scenarios.write_file(first_segment, stored)
 
     run = scenarios.run_command("--listen 127.0.0.1:8090 --data D")
-    expect run.exit_code == 1 and run.stderr.contains("\"{name}\" is damaged")
-    expect run.stdout == "" and scenarios.read_file_bytes(name) == stored
+    expect run.exit_code == 1 and run.stderr.contains("\"{first_segment}\" is damaged")
+    expect run.stdout == "" and scenarios.read_file_bytes(first_segment) == stored
   })
 }
 
