@@ -16,29 +16,6 @@ const max_label_size = 64
 // With the generator, the feeds can't add more in a turn than a client reads in one.
 claim writer.records_per_turn_of_all + max_feeds + 1 <= buffer.batch_size
 
-// Feeds have a line of their own, and the listener must turn none away for having waited.
-const base_options: listener.Options = listener.Options {
-  evict_when_full: :never,
-  accept_queue_timeout: forever,
-  queues_new_callers: false,
-  files_per_connection: 0,
-  idle_timeout: forever,  // A sensor may be quiet for days.
-  read_timeout: 60s,
-  shutdown_timeout: 4s,
-  limits: tasks.Limits { cpu: :per_slice(10s), memory: 1 << 20 },
-}
-
-// Returns how many connections to hold, counting those in line and those that wait for the disk.
-// They come out of what the process has room for, of which a listener can get no more than half.
-pub fn count_slots() -> Int {
-  room = base_options.effective_max_connections()
-  min(max_feeds + room.ceil_div(16), room / 2)
-}
-
-pub fn options(slots: Int) -> listener.Options {
-  listener.Options { ..base_options, max_connections: slots }
-}
-
 fn parse_label(line: [u8]) -> (Station, Stream)? {
   claim if result is some((station, stream)) {
     said = line.word_list()
@@ -56,7 +33,7 @@ fn parse_label(line: [u8]) -> (Station, Stream)? {
 // Why a feed's input has ended.
 type Ending = refused(reason: Text) | failed(EndReason)
 
-pub fn serve(edit connection: Connection) {
+pub fn serve(edit connection: Connection, member: Member) {
   // A record goes into the buffer as it was read, under the label that came before it.
   claim before Buffer.add(record) {
     last Connection.read_exact returned bytes
@@ -78,7 +55,8 @@ pub fn serve(edit connection: Connection) {
 
   socket = connection.socket
   with Receipts = Owed() {
-    ending = tasks.cancel_when(() => take_input(edit connection), () => receipts.send(socket))
+    ending =
+      tasks.cancel_when(() => take_input(edit connection, member), () => receipts.send(socket))
     match ending {
       :refused(reason) => refuse(edit connection, reason)
       :failed(reason) => fail reason
@@ -88,8 +66,7 @@ pub fn serve(edit connection: Connection) {
 
 // Takes all of a feed's input, and returns once its SYNC lines have been answered. The feed gives
 // up its place as soon as its input has ended.
-fn take_input(edit connection: Connection) -> Ending {
-  member = FeedOrder.join()
+fn take_input(edit connection: Connection, member: Member) -> Ending {
   if not member.wait_for_turn() { return :failed(:draining) }
   if not FeedOrder.is_sending(member.id) { return :refused("busy") }
 
@@ -102,7 +79,7 @@ fn take_input(edit connection: Connection) -> Ending {
   }
 
   successor = FeedOrder.first_in_line()
-  _ = take member
+  FeedOrder.leave(member.id)
   wait_for_buffer(successor)
   receipts.finish()
   ending
@@ -123,7 +100,7 @@ fn wait_for_buffer(successor: Int) {
   position = Buffer.taken_position()
   _ = tasks.cancel_when(
     () => buffer.wait_for(position),
-    () => _ = feed_order.changed.wait_until(forever, () => FeedOrder.has_joined(successor)),
+    () => _ = feed_order.joined.wait_until(forever, () => FeedOrder.has_joined(successor)),
   )
 }
 
@@ -151,7 +128,7 @@ fn wait_for_record(edit connection: Connection, member: Member) {
     if net.read_would_block(connection.socket) {
       FeedOrder.catch_up(member.id)
       _ = connection.wait_for_more_input_or(
-        feed_order.changed,
+        feed_order.joined,
         forever,
         () => FeedOrder.is_awaited(member.id),
       )
@@ -193,11 +170,10 @@ fn refuse(edit connection: Connection, reason: Str) {
 
 pub fn send_goodbye(socket: net.Conn, reason: EndReason) {
   match reason {
-    :full => FeedOrder.forget_newcomer()  // Memory is short.
     :too_long => {
       Log.line("closed a feed: its label is too long")
       _ = Net.write(socket, "ERROR bad label\n")
     }
-    :draining | :idle | :stopped(_) | :closed | :aborted => {}
+    :full | :draining | :idle | :stopped(_) | :closed | :aborted => {}
   }
 }

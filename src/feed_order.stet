@@ -2,7 +2,6 @@
 // write returns once its records are in the socket, so the next program may well connect before
 // the server has read them. New feeds wait in line, and each starts once the others have caught up
 // with the moment when it joined. So those that come together also wait together.
-import net
 import tasks
 import ./ring
 
@@ -13,17 +12,14 @@ pub const max_feeds = 100
 // as caught up once this many have been read, in records or in SYNC lines.
 const max_backlog = 100_000 * ring.record_size
 
-pub const changed = tasks.Notify.new()
+// This is woken when a feed joins the line, and so begins to wait for the senders.
+pub const joined = tasks.Notify.new()
 
 // The line may be long, so each feed in it is woken by a key that's derived from this one.
 const turn_came = tasks.Notify.new()
 
 pub shared port FeedOrder = Feeds {
-  has_room,
-  announce,
-  has_newcomer,
   join,
-  forget_newcomer,
   leave,
   first_in_line,
   has_joined,
@@ -37,10 +33,6 @@ pub shared port FeedOrder = Feeds {
 pub unique type Member { pub readonly id: Int } cleanup FeedOrder.leave(id)
 
 pub type Feeds {
-  // Some of these may have been closed.
-  sockets: List<net.ConnId> = [],
-  // A newcomer has been accepted, but the listener has neither started it nor turned it away.
-  is_admitting: Bool = false,
   next_id: Int = 0,
   line: Deque<Int> = Deque(),
   // The feeds that have had their turn, and whose input hasn't ended.
@@ -55,54 +47,22 @@ type Mark { id: Int, bytes_read: Int }
 
 pub fn Feeds.new() -> Feeds { Feeds {} }
 
-// Accepts the next feed for the listener, which may start its connections in any order. It would
-// turn away any beyond its `slots`, so those are left to wait in the system's queue.
-pub fn accept(socket: net.Conn, slots: Int) -> Net.accept {
-  // This has a limit because the listener may drop a connection without saying so.
-  _ = changed.wait_until(10s, () => not FeedOrder.has_newcomer())
-
-  // Nor does it say when it closes one, which may be seconds after the feed has been served.
-  while not FeedOrder.has_room(slots) {
-    if tasks.sleep(10ms) is not :woke { return :canceled }
-  }
-
-  accepted = Net.accept(socket)
-  if accepted is :ok(newcomer) { FeedOrder.announce(newcomer.id()) }
-  accepted
-}
-
 // Waits until the feed is out of the line. Returns false if it's canceled.
 pub fn Member.wait_for_turn(self) -> Bool {
   turn_came.derive(@id).wait_until(forever, () => FeedOrder.first_in_line() > @id)
 }
-
-pub fn Feeds.has_room(edit self, slots: Int) -> Bool {
-  if @sockets.size >= slots { @sockets.retain(socket => Net.is_open(socket)) }
-  @sockets.size < slots
-}
-
-pub fn Feeds.announce(edit self, socket: net.ConnId) {
-  @sockets.push(socket)
-  @is_admitting = true
-}
-
-pub fn Feeds.has_newcomer(self) -> Bool { @is_admitting }
 
 pub fn Feeds.join(edit self) -> Member {
   id = @next_id
   @next_id += 1
   @line.push_back(id)
   for _, edit sender in @senders { sender.mark(id) }
-  @forget_newcomer()
+  joined.wake_all()
   @advance()
   Member { id }
 }
 
-pub fn Feeds.forget_newcomer(edit self) {
-  @is_admitting = false
-  changed.wake_all()
-}
-
+// This does nothing for a feed that has left already.
 pub fn Feeds.leave(edit self, id: Int) {
   if id >= @first_in_line() { @line.retain(waiting => waiting != id) }
   @senders.swap_remove(id)

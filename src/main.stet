@@ -1,12 +1,10 @@
 // Reads the options, and starts the listeners for clients and for the feed.
 import cli
 import net
-import serving
 import tasks
 import server/listener
 import ./buffer { Buffer, SharedRing }
-import ./feed
-import ./feed_order { FeedOrder, Feeds }
+import ./feed_listener
 import ./folder
 import ./generator
 import ./label { NetworkCode, Station }
@@ -78,12 +76,10 @@ fn log_forgetting(station: Station, was_listed: Bool) {
 }
 
 fn serve(options: Options) {
-  with FeedOrder = Feeds() {
-    _ = tasks.all(
-      () => serve_clients(options),
-      () => if options.feed_port is some(port) { serve_feed(port) },
-    )
-  }
+  _ = tasks.all(
+    () => serve_clients(options),
+    () => if options.feed_port is some(port) { feed_listener.run(port) },
+  )
 }
 
 fn serve_clients(options: Options) {
@@ -99,24 +95,4 @@ fn serve_clients(options: Options) {
     background: () => generator.run(Set.of(options.generate).keys()),
   )
   if not has_listened { tasks.quit(1) }
-}
-
-// Nothing checks who feeds records, so only this machine may.
-fn serve_feed(feed_port: net.Port) {
-  _serving = serving.begin()
-  socket = net.listen("127.0.0.1", feed_port) catch e {
-    Log.line("{e}")
-    tasks.quit(1)
-  }
-
-  port = LocalPort.of_conn(socket) else panic("a listening socket has a port")
-  Console.line("taking records on 127.0.0.1:{port}")
-  slots = feed.count_slots()
-  listener.serve_on(
-    socket,
-    feed.options(slots),
-    () => feed_order.accept(socket, slots),
-    connection => feed.serve(edit connection),
-    feed.send_goodbye,
-  )
 }
