@@ -67,8 +67,8 @@ pub fn serve(edit connection: Connection, member: Member) {
 // Takes all of a feed's input, and returns once its SYNC lines have been answered. The feed gives
 // up its place as soon as its input has ended.
 fn take_input(edit connection: Connection, member: Member) -> Ending {
-  if not member.wait_for_turn() { return :failed(:draining) }
-  if not FeedOrder.is_sending(member.id) { return :refused("busy") }
+  turn = member.wait_for_turn() else return :failed(:draining)
+  if turn is :busy { return :refused("busy") }
 
   ending = Ending.refused(take_records(edit connection, member)) catch e {
     if is_cut_off(e, connection.buffered()) {

@@ -10,7 +10,7 @@ pub const max_feeds = 100
 
 // A connection's sockets hold fewer bytes than this. So a feed that never runs out of input counts
 // as caught up once this many have been read, in records or in SYNC lines.
-const max_backlog = 100_000 * ring.record_size
+const max_bytes_in_transit = 100_000 * ring.record_size
 
 // This is woken when a feed joins the line, and so begins to wait for the senders.
 pub const joined = tasks.Notify.new()
@@ -23,7 +23,7 @@ pub shared port FeedOrder = Feeds {
   leave,
   first_in_line,
   has_joined,
-  is_sending,
+  turn,
   is_awaited,
   count_input,
   catch_up,
@@ -31,6 +31,9 @@ pub shared port FeedOrder = Feeds {
 
 // A feed that's in line or sending. The ids count up in the order of connecting.
 pub unique type Member { pub readonly id: Int } cleanup FeedOrder.leave(id)
+
+// What a feed is told when it comes out of the line. It's busy if `max_feeds` others are sending.
+pub type Turn = send | busy
 
 pub type Feeds {
   next_id: Int = 0,
@@ -47,9 +50,10 @@ type Mark { id: Int, bytes_read: Int }
 
 pub fn Feeds.new() -> Feeds { Feeds {} }
 
-// Waits until the feed is out of the line. Returns false if it's canceled.
-pub fn Member.wait_for_turn(self) -> Bool {
-  turn_came.derive(@id).wait_until(forever, () => FeedOrder.first_in_line() > @id)
+// Waits until the feed is out of the line. Returns none if it's canceled.
+pub fn Member.wait_for_turn(self) -> Turn? {
+  has_come = turn_came.derive(@id).wait_until(forever, () => FeedOrder.turn(@id) is not none)
+  if has_come { FeedOrder.turn(@id) } else { none }
 }
 
 pub fn Feeds.join(edit self) -> Member {
@@ -74,7 +78,10 @@ pub fn Feeds.first_in_line(self) -> Int { @line.first() else @next_id }
 
 pub fn Feeds.has_joined(self, id: Int) -> Bool { id < @next_id }
 
-pub fn Feeds.is_sending(self, id: Int) -> Bool { @senders.has(id) }
+// This is for a feed that hasn't left. Returns none while it's in line.
+pub fn Feeds.turn(self, id: Int) -> Turn? {
+  if id >= @first_in_line() { none } else if @senders.has(id) { :send } else { :busy }
+}
 
 pub fn Feeds.is_awaited(self, id: Int) -> Bool {
   @senders.get(id) is some(sender) and not sender.marks.is_empty()
@@ -92,7 +99,7 @@ pub fn Feeds.catch_up(edit self, id: Int) {
 }
 
 // Gives their turns to the feeds that every sender has cleared. Each of those senders was still
-// sending after the feed came, so if they have all the places, it's a feed too many.
+// sending after the feed came, so if they have all the places, it's turned away as busy.
 fn Feeds.advance(edit self) {
   while @line.first() is some(id) and @senders.all((_, sender) => sender.cleared >= id) {
     _ = @line.pop_front()
@@ -107,7 +114,7 @@ fn Feeds.advance(edit self) {
 }
 
 fn Sender.mark(edit self, id: Int) {
-  @marks.push_back(Mark { id, bytes_read: @bytes_read + max_backlog })
+  @marks.push_back(Mark { id, bytes_read: @bytes_read + max_bytes_in_transit })
 }
 
 // Passes the marks that are within `bytes_read`. Returns false if there are none.

@@ -13,18 +13,31 @@ test "a newcomer waits until each open feed has caught up, left or added all tha
   FeedOrder.catch_up(quiet.id)
   _ = take closing
   for _ in 0..100_000 {
-    expect not FeedOrder.is_sending(newcomer.id)
+    expect FeedOrder.turn(newcomer.id) is none
     FeedOrder.count_input(quiet.id, 512)
     FeedOrder.count_input(endless.id, 512)
   }
 
-  expect FeedOrder.is_sending(newcomer.id)
+  expect FeedOrder.turn(newcomer.id) == :send
+}
+
+test "a feed is busy only if every place is still taken when its turn comes"
+    with FeedOrder = Feeds() {
+  senders = List.filled_by(max_feeds, _ => join_and_catch_up())
+  expect senders.all(sender => FeedOrder.turn(sender.id) == :send)
+  expect join_and_catch_up().wait_for_turn() == :busy
+
+  newcomer = FeedOrder.join()
+  FeedOrder.leave(senders[0].id)
+  for sender in senders { FeedOrder.catch_up(sender.id) }
+  expect newcomer.wait_for_turn() == :send
 }
 
 type Index = Int where 0 <= it <= 4
-type Step = join | send_half_a_backlog(Index) | catch_up(Index) | leave(Index)
+type Step = join | send_half(Index) | catch_up(Index) | leave(Index)
 
-// In the model, each feed counts how many more halves it must wait for from each earlier one.
+// In the model, each feed counts how many more halves of `max_bytes_in_transit` it must wait for
+// from each earlier one.
 data Modeled { member: Member, awaited: Map<Int, Int> }
 
 test "a feed starts just when each earlier one has caught up with the moment when it came" (
@@ -41,12 +54,12 @@ test "a feed starts just when each earlier one has caught up with the moment whe
         id = feeds.remove(i).member.id
         for edit feed in feeds { feed.awaited.swap_remove(id) }
       }
-      :send_half_a_backlog(i) | :catch_up(i) if i < feeds.size and feeds[i].awaited.is_empty() => {
+      :send_half(i) | :catch_up(i) if i < feeds.size and feeds[i].awaited.is_empty() => {
         (id, is_caught_up) = (feeds[i].member.id, step is :catch_up(_))
         if is_caught_up {
           FeedOrder.catch_up(id)
         } else {
-          FeedOrder.count_input(id, max_backlog / 2)
+          FeedOrder.count_input(id, max_bytes_in_transit / 2)
         }
 
         for edit feed in feeds {
@@ -59,7 +72,7 @@ test "a feed starts just when each earlier one has caught up with the moment whe
     }
 
     for feed in feeds {
-      expect FeedOrder.is_sending(feed.member.id) == feed.awaited.is_empty()
+      expect FeedOrder.turn(feed.member.id) == if feed.awaited.is_empty() { :send } else { none }
     }
   }
 }
