@@ -30,8 +30,16 @@ fn parse_label(line: [u8]) -> (Station, Stream)? {
   (try Station.of(network, code), try Stream.of(location, channel, record_type))
 }
 
+// `reason` is what the feed is told.
+table Refusal       | reason: Str {
+  busy              | "busy"
+  bad_label         | "bad label"
+  long_label        | "bad label"
+  too_many_stations | "too many stations"
+}
+
 // Why a feed's input has ended.
-type Ending = refused(reason: Text) | failed(EndReason)
+type Ending = refused(Refusal) | failed(EndReason)
 
 pub fn serve(edit connection: Connection, member: Member) {
   // A record goes into the buffer as it was read, under the label that came before it.
@@ -58,7 +66,7 @@ pub fn serve(edit connection: Connection, member: Member) {
     ending =
       tasks.cancel_when(() => take_input(edit connection, member), () => receipts.send(socket))
     match ending {
-      :refused(reason) => refuse(edit connection, reason)
+      :refused(refusal) => refuse(edit connection, refusal)
       :failed(reason) => fail reason
     }
   }
@@ -68,7 +76,7 @@ pub fn serve(edit connection: Connection, member: Member) {
 // up its place as soon as its input has ended.
 fn take_input(edit connection: Connection, member: Member) -> Ending {
   turn = member.wait_for_turn() else return :failed(:draining)
-  if turn is :busy { return :refused("busy") }
+  if turn is :busy { return :refused(:busy) }
 
   ending = Ending.refused(take_records(edit connection, member)) catch e {
     if is_cut_off(e, connection.buffered()) {
@@ -87,11 +95,7 @@ fn take_input(edit connection: Connection, member: Member) -> Ending {
 
 // `unread` is what had arrived after the feed's last whole record or SYNC.
 fn is_cut_off(reason: EndReason, unread: [u8]) -> Bool {
-  match reason {
-    :aborted => true
-    :too_long => false  // That's logged as a refusal.
-    :closed | :idle | :draining | :full | :stopped(_) => not unread.is_empty()
-  }
+  reason is :aborted or not unread.is_empty()
 }
 
 // A program may take the end of its connection to mean that its records are in the buffer. But once
@@ -105,16 +109,17 @@ fn wait_for_buffer(successor: Int) {
 }
 
 // Takes records until it has to refuse one, and returns why.
-fn take_records(edit connection: Connection, member: Member) -> Text {
+fn take_records(edit connection: Connection, member: Member) -> Refusal {
   var output = Writer()
   loop {
     connection.mark_idle()
     wait_for_record(edit connection, member)
 
     // After a bad label there's no telling where the next record begins.
-    (station, stream) = parse_label(connection.read_line(max_label_size)) else return "bad label"
+    line = connection.read_line(max_label_size) catch :too_long { return :long_label }
+    (station, stream) = parse_label(line) else return :bad_label
     payload = connection.read_exact(ring.record_size)
-    if not output.add(Record { station, stream, payload }) { return "too many stations" }
+    if not output.add(Record { station, stream, payload }) { return :too_many_stations }
     FeedOrder.count_input(member.id, ring.record_size)
   }
 }
@@ -163,17 +168,12 @@ fn has_record(input: [u8]) -> Bool {
   payload.size >= ring.record_size or parse_label(line) is none
 }
 
-fn refuse(edit connection: Connection, reason: Str) {
-  Log.line("closed a feed: {reason}")
-  connection.send("ERROR {reason}\n")
-}
-
-pub fn send_goodbye(socket: net.Conn, reason: EndReason) {
-  match reason {
-    :too_long => {
-      Log.line("closed a feed: its label is too long")
-      _ = Net.write(socket, "ERROR bad label\n")
-    }
-    :full | :draining | :idle | :stopped(_) | :closed | :aborted => {}
+fn refuse(edit connection: Connection, refusal: Refusal) {
+  if refusal is :long_label {
+    Log.line("closed a feed: its label is too long")
+  } else {
+    Log.line("closed a feed: {refusal.reason}")
   }
+
+  connection.send("ERROR {refusal.reason}\n")
 }

@@ -86,10 +86,9 @@ fn start(edit connection: Connection) {
   feed.serve(edit connection, member)
 }
 
-fn note_end(socket: net.Conn, reason: EndReason) {
-  // When memory is short, the listener turns a newcomer away without starting it.
+// When memory is short, the listener turns a newcomer away without starting it.
+fn note_end(_socket: net.Conn, reason: EndReason) {
   if reason is :full { Admission.settle_newcomer() }
-  feed.send_goodbye(socket, reason)
 }
 
 fn Accepted.has_room(edit self, slots: Int) -> Bool {
