@@ -41,6 +41,8 @@ table Refusal       | reason: Str {
 // Why a feed's input has ended.
 type Ending = refused(Refusal) | failed(EndReason)
 
+// Serves a feed that has joined the line. It waits for its turn, has its input taken, and winds
+// down. Only then is it told of a refusal, so that its ERROR comes after every OK.
 pub fn serve(edit connection: Connection, member: Member) {
   // A record goes into the buffer as it was read, under the label that came before it.
   claim before Buffer.add(record) {
@@ -61,10 +63,20 @@ pub fn serve(edit connection: Connection, member: Member) {
     Buffer.add.calls.size == Connection.read_line.calls.size
   }
 
+  turn = member.wait_for_turn() else fail EndReason.draining
+  if turn is :busy { return refuse(edit connection, :busy) }
+
   socket = connection.socket
   with Receipts = Owed() {
-    ending =
-      tasks.cancel_when(() => take_input(edit connection, member), () => receipts.send(socket))
+    ending = tasks.cancel_when(
+      () => {
+        input_ending = take_input(edit connection, member)
+        wind_down(member)
+        input_ending
+      },
+      () => receipts.send(socket),
+    )
+
     match ending {
       :refused(refusal) => refuse(edit connection, refusal)
       :failed(reason) => fail reason
@@ -72,25 +84,15 @@ pub fn serve(edit connection: Connection, member: Member) {
   }
 }
 
-// Takes all of a feed's input, and returns once its SYNC lines have been answered. The feed gives
-// up its place as soon as its input has ended.
+// Takes records and SYNC lines until the input ends, and logs it if some may have been lost.
 fn take_input(edit connection: Connection, member: Member) -> Ending {
-  turn = member.wait_for_turn() else return :failed(:draining)
-  if turn is :busy { return :refused(:busy) }
-
-  ending = Ending.refused(take_records(edit connection, member)) catch e {
+  Ending.refused(take_records(edit connection, member)) catch e {
     if is_cut_off(e, connection.buffered()) {
       Log.line("a feed was cut off, so its last records may be lost")
     }
 
     :failed(e)
   }
-
-  successor = FeedOrder.first_in_line()
-  FeedOrder.leave(member.id)
-  wait_for_buffer(successor)
-  receipts.finish()
-  ending
 }
 
 // `unread` is what had arrived after the feed's last whole record or SYNC.
@@ -98,14 +100,22 @@ fn is_cut_off(reason: EndReason, unread: [u8]) -> Bool {
   reason is :aborted or not unread.is_empty()
 }
 
-// A program may take the end of its connection to mean that its records are in the buffer. But once
-// the next feed connects, this one stops waiting, or a slow disk would let them use up the slots.
-fn wait_for_buffer(successor: Int) {
+// Returns once the connection of a feed whose input has ended may be closed.
+fn wind_down(member: Member) {
+  // This comes first, so that no other feed waits, or is busy, while this one waits for the disk.
+  successor = member.give_up_place()
+
+  // A program may take the end of its connection to mean that its records are in the buffer. But
+  // once the next feed connects, this one stops waiting, or a slow disk would let them use up the
+  // slots.
   position = Buffer.taken_position()
   _ = tasks.cancel_when(
     () => buffer.wait_for(position),
-    () => _ = feed_order.joined.wait_until(forever, () => FeedOrder.has_joined(successor)),
+    () => feed_order.wait_until_joined(successor),
   )
+
+  // Its SYNC lines are answered even if the next feed has connected.
+  receipts.finish()
 }
 
 // Takes records until it has to refuse one, and returns why.

@@ -56,6 +56,19 @@ pub fn Member.wait_for_turn(self) -> Turn? {
   if has_come { FeedOrder.turn(@id) } else { none }
 }
 
+// Stops counting the feed as a sender. Returns the id of the next to have a turn, which may not
+// have joined yet.
+pub fn Member.give_up_place(self) -> Int {
+  successor = FeedOrder.first_in_line()
+  FeedOrder.leave(@id)
+  successor
+}
+
+// Waits until the feed with this id has joined the line, or this is canceled.
+pub fn wait_until_joined(id: Int) {
+  _ = joined.wait_until(forever, () => FeedOrder.has_joined(id))
+}
+
 pub fn Feeds.join(edit self) -> Member {
   id = @next_id
   @next_id += 1

@@ -28,7 +28,7 @@ test "a feed is busy only if every place is still taken when its turn comes"
   expect join_and_catch_up().wait_for_turn() == :busy
 
   newcomer = FeedOrder.join()
-  FeedOrder.leave(senders[0].id)
+  expect senders[0].give_up_place() == newcomer.id
   for sender in senders { FeedOrder.catch_up(sender.id) }
   expect newcomer.wait_for_turn() == :send
 }
