@@ -1,4 +1,7 @@
-// The one ring that the feed and all clients share. No other task runs during one of these calls.
+// The records that the feeds and all clients share. Clients see only those in the ring. With a data
+// folder, a record first waits in the backlog until it's saved. The two are kept together so that
+// it moves from one to the other in a single call, and no other task runs during one of these
+// calls.
 import tasks
 import ./backlog { Backlog }
 import ./label { Station }
@@ -8,32 +11,35 @@ import ./ring { Entry, Record, Ring, Span }
 // How many records a client looks at before the other tasks get a turn.
 pub const batch_size = 256
 
+// A record has gone into the ring.
 pub const record_added = tasks.Notify.new()
 
-// These are for the backlog.
+// The saver has a record to save, or the folder to check.
 pub const saver_needed = tasks.Notify.new()
+
+// A record in the backlog has been saved, and can be released into the ring.
 pub const record_saved = tasks.Notify.new()
-const folder_checked = tasks.Notify.new()
 
 pub shared port Buffer = SharedRing {
+  // Taking records
   add,
+  capacity,
+  taken_position,
+  // Reading the ring
+  read,
+  next_position,
   span,
   stations,
-  read,
-  capacity,
-  next_position,
-  has_more,
-  taken_position,
+  // Saving the backlog, and releasing it into the ring
   has_unsaved,
   unsaved,
   mark_saved,
   has_saved,
   release,
-  ask_for_check,
-  due_check,
-  mark_checked,
-  is_checked,
 }
+
+// Returns true if there's more for a client that has read up to `position`.
+pub fn has_more(position: Int) -> Bool { position < Buffer.next_position() }
 
 // Waits until the buffer has had every record before `position`. Returns false if it's canceled.
 pub fn wait_for(position: Int) -> Bool {
@@ -44,18 +50,8 @@ pub fn wait_for(position: Int) -> Bool {
   record_added.wait_until(forever, () => Buffer.next_position() >= position)
 }
 
-// Waits until the folder has passed a check from `ask_for_check`. Returns false if it's canceled.
-pub fn wait_for_check(check: Int) -> Bool {
-  folder_checked.wait_until(forever, () => Buffer.is_checked(check))
-}
-
-// With a data folder, records go through the backlog, which clients never see.
-pub type SharedRing {
-  ring: Ring,
-  backlog: Backlog? = none,
-  checks_asked: Int = 0,
-  checks_passed: Int = 0,
-}
+// There's a backlog only if there's a data folder.
+pub type SharedRing { ring: Ring, backlog: Backlog? = none }
   claim if @backlog is some(backlog) { backlog.follows(@ring) }
 
 pub fn SharedRing.new(take ring: Ring, is_saving: Bool) -> SharedRing {
@@ -79,7 +75,10 @@ pub fn SharedRing.add(edit self, take record: Record) -> Bool {
   is_added
 }
 
-pub fn SharedRing.span(self, station: Station) -> Span { @ring.span(station) }
+pub fn SharedRing.capacity(self) -> Int { @ring.capacity }
+
+// Returns what the next position will be once the backlog is in the buffer.
+pub fn SharedRing.taken_position(self) -> Int { @ring.next_position() + (@backlog?.size() else 0) }
 
 pub fn SharedRing.read(self, edit reader: Reader) -> Batch {
   // However large the buffer is, a client's first read takes it to a record that it hasn't had.
@@ -94,19 +93,14 @@ pub fn SharedRing.read(self, edit reader: Reader) -> Batch {
   batch
 }
 
-pub fn SharedRing.capacity(self) -> Int { @ring.capacity }
-
 pub fn SharedRing.next_position(self) -> Int { @ring.next_position() }
 
-pub fn SharedRing.has_more(self, position: Int) -> Bool { position < @ring.next_position() }
+pub fn SharedRing.span(self, station: Station) -> Span { @ring.span(station) }
 
 // Returns the listed stations, in order.
 pub fn SharedRing.stations(self) -> List<(Station, Span)> {
   @ring.listed.map(station => (station, @ring.span(station)))
 }
-
-// Returns what the next position will be once the backlog is in the buffer.
-pub fn SharedRing.taken_position(self) -> Int { @ring.next_position() + (@backlog?.size() else 0) }
 
 pub fn SharedRing.has_unsaved(self) -> Bool { @backlog is some(backlog) and backlog.has_unsaved() }
 
@@ -132,25 +126,3 @@ pub fn SharedRing.release(edit self) -> Bool {
   if is_released { record_added.wake_all() }
   is_released
 }
-
-// Has the saver check the folder, unless it's saving records, which ends with a check anyway.
-// Returns the number of the check to wait for.
-pub fn SharedRing.ask_for_check(edit self) -> Int {
-  if @backlog is some(backlog) and not backlog.has_unsaved() {
-    @checks_asked += 1
-    saver_needed.wake_all()
-  }
-
-  @checks_asked
-}
-
-pub fn SharedRing.due_check(self) -> Int? {
-  if @is_checked(@checks_asked) { none } else { @checks_asked }
-}
-
-pub fn SharedRing.mark_checked(edit self, check: Int) {
-  @checks_passed = check
-  folder_checked.wake_all()
-}
-
-pub fn SharedRing.is_checked(self, check: Int) -> Bool { check <= @checks_passed }

@@ -6,6 +6,7 @@ import server/listener
 import ./buffer { Buffer, SharedRing }
 import ./feed_listener
 import ./folder
+import ./folder_checks { Checks, FolderChecks }
 import ./generator
 import ./label { NetworkCode, Station }
 import ./ring { Capacity, Ring }
@@ -20,7 +21,7 @@ claim never uses Buffer.release except [writer.release_records]
 
 // Only the saver says what's saved, and that it's still there.
 claim never uses Buffer.mark_saved except [saver.save_records]
-claim never uses Buffer.mark_checked except [saver.save_records]
+claim never uses FolderChecks.mark_passed except [saver.save_records]
 
 // Relays seismic records to SeedLink version 3 clients.
 data Options is cli.Cli {
@@ -49,7 +50,9 @@ fn main() {
   }
 
   empty = Ring(options.records else ring.default_capacity, first_sequence)
-  with Buffer = SharedRing(empty, is_saving: false) { serve(options) }
+  with Buffer = SharedRing(empty, is_saving: false), FolderChecks = Checks(has_folder: false) {
+    serve(options)
+  }
 }
 
 fn serve_from_folder(options: Options, path: Path, first_sequence: Sequence) {
@@ -66,7 +69,8 @@ fn serve_from_folder(options: Options, path: Path, first_sequence: Sequence) {
 
   Log.line("restored records={restored.ring.entries.size} stations={restored.ring.listed.size}")
 
-  with Buffer = SharedRing(take restored.ring, is_saving: true) {
+  with Buffer = SharedRing(take restored.ring, is_saving: true),
+      FolderChecks = Checks(has_folder: true) {
     saver.run(edit data, () => serve(options))
   }
 }

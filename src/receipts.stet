@@ -3,6 +3,7 @@
 import net
 import tasks
 import ./buffer { Buffer }
+import ./folder_checks { FolderChecks }
 
 const max_replies_per_write = 1000
 
@@ -12,7 +13,7 @@ const last_replies_timeout = 60s
 pub shared port Receipts = Owed { add, due, pay, notify }
 
 // `count` replies may be sent once the buffer's next position is `position`, and the folder has
-// passed the check numbered `check`.
+// passed the check numbered `check` (folder_checks.stet says why).
 pub data Due { count: Int = 0, position: Int = 0, check: Int = 0 }
 
 pub type Owed { unpaid: Due = Due {}, changed: tasks.Notify }
@@ -21,7 +22,7 @@ pub fn Owed.new() -> Owed { Owed { changed: tasks.Notify.new() } }
 
 // Owes `count` more replies, for all the records that have been taken so far.
 pub fn owe(count: Int) {
-  Receipts.add(count, Buffer.taken_position(), Buffer.ask_for_check())
+  Receipts.add(count, Buffer.taken_position(), FolderChecks.ask())
 }
 
 // Sends each reply once its records are in the buffer, until it's canceled.
@@ -30,13 +31,13 @@ pub fn send(socket: net.Conn) {
     last Receipts.due returned due
       and count == due.count
       and last buffer.wait_for(due.position) returned true
-      and last buffer.wait_for_check(due.check) returned true
+      and last folder_checks.wait_for(due.check) returned true
   }
 
   changed = Receipts.notify()
   while changed.wait_until(forever, () => Receipts.due().count > 0) and tasks.yield_now() {
     due = Receipts.due()
-    if not buffer.wait_for(due.position) or not buffer.wait_for_check(due.check) { return }
+    if not buffer.wait_for(due.position) or not folder_checks.wait_for(due.check) { return }
     write_replies(socket, due.count)
     Receipts.pay(due.count)
   }

@@ -2,6 +2,7 @@
 import tasks
 import ./buffer { Buffer }
 import ./folder { Folder }
+import ./folder_checks { FolderChecks }
 import ./writer
 
 // Runs `serve`, and returns once all the records that it took are saved.
@@ -34,17 +35,18 @@ pub fn save_records(edit folder: Folder) {
   }
 
   while buffer.saver_needed.wait_until(forever, has_work) {
-    check = Buffer.due_check()
+    // This is noted first, since a check counts only for those who asked before it began.
+    check = FolderChecks.due()
     if Buffer.has_unsaved() {
       entries = Buffer.unsaved(folder.manifest.room())
-      folder.append(entries)
+      folder.append(entries)  // This checks the folder too.
       Buffer.mark_saved(entries.size)
     } else {
       folder.check()
     }
 
-    if check is some(passed) { Buffer.mark_checked(passed) }
+    if check is some(passed) { FolderChecks.mark_passed(passed) }
   }
 }
 
-fn has_work() -> Bool { Buffer.has_unsaved() or Buffer.due_check() is not none }
+fn has_work() -> Bool { Buffer.has_unsaved() or FolderChecks.due() is not none }

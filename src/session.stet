@@ -118,7 +118,7 @@ fn transfer(edit connection: Connection, take reader: Reader, settings: Settings
 
     // A client that has closed its side may still be reading, so it gets what's buffered. It isn't
     // kept after that, since on a quiet station nothing would ever show that it had gone.
-    if not is_input_open and not Buffer.has_more(reader.position) { return }
+    if not is_input_open and not buffer.has_more(reader.position) { return }
     _ = tasks.yield_now()
   }
 }
@@ -128,7 +128,7 @@ fn wait_for_work(edit connection: Connection, position: Int) -> Bool {
   _ = connection.wait_for_more_input_or(
     buffer.record_added,
     forever,
-    () => Buffer.has_more(position),
+    () => buffer.has_more(position),
   ) catch :closed {
     return false
   }
