@@ -51,12 +51,8 @@ pub type Folder {
 // this start took off the list.
 pub data Restored { ring: Ring, dropped: Int, forgot: Set<Station> }
 
-data Contents {
-  restored: Restored,
-  manifest: Manifest,
-  segments: List<Size>,
-  last_segment_size: Size,
-}
+// What a start will serve and save. `segments` has all that are in the folder, needed or not.
+data Plan { restored: Restored, manifest: Manifest, segments: List<Size>, last_segment_size: Size }
 
 // Takes the folder for this server, and restores its buffer. `capacity` replaces its last size.
 pub fn open(
@@ -67,16 +63,14 @@ pub fn open(
   segment_size: SegmentSize = usual_segment_size,
 ) -> (Folder, Restored) {
   // No file changes until all that's needed has been read.
-  claim before save_manifest(_, saved) {
-    last read_contents returned contents and saved == contents.manifest
-  }
+  claim before save_manifest(_, saved) { last plan_start returned plan and saved == plan.manifest }
 
   claim before tidy { save_manifest returned _ }
   claim if succeeds { save_manifest returned _ }
   claim never uses files except [
     io.Folder.open_or_create,
     io.Folder.lock,
-    read_contents,
+    plan_start,
     save_manifest,
     tidy,
   ]
@@ -93,8 +87,8 @@ pub fn open(
     fail Refusal.in_use(path.display())
   }
 
-  Contents { restored, manifest, segments, last_segment_size } =
-    read_contents(directory, capacity, first_number, forget, segment_size)
+  Plan { restored, manifest, segments, last_segment_size } =
+    plan_start(directory, capacity, first_number, forget, segment_size)
 
   // Even with no change, since the last run may have been killed before its manifest was durable.
   save_manifest(directory, manifest)
@@ -108,13 +102,15 @@ pub fn open(
   )
 }
 
-fn read_contents(
+// Works out what the folder holds once it has been resized and has forgotten stations. This changes
+// no file.
+fn plan_start(
   directory: io.Folder,
   capacity: Capacity?,
   first_number: Sequence,
   forget: Set<Station>,
   segment_size: SegmentSize,
-) -> Contents {
+) -> Plan {
   claim never uses files except [files.read]
   claim if succeeds {
     every station in result.restored.forgot {
@@ -124,24 +120,42 @@ fn read_contents(
 
   names = directory.list_names()
   segments = names.filter_map(name => parse_segment_name(name))
-  var manifest = if names.has(manifest_name) or not segments.is_empty() {
-    parse_manifest(read_needed(directory, manifest_name))
-      else fail Refusal.damaged(directory.name_of(manifest_name))
+  is_new = not names.has(manifest_name) and segments.is_empty()
+  var manifest = if is_new {
+    new_manifest(segment_size)
   } else {
-    Manifest {
-      folder_id: u32(Random.below(1 << 32)),
-      segment_size,
-      capacity: ring.default_capacity,
-    }
+    read_manifest(directory, segments)
   }
+
+  // This comes before the segments are read, so that those which it drops needn't be sound.
+  count = manifest.count()
+  manifest.resize(capacity else manifest.capacity)
+
+  var (buffered, last_segment_size) = read_segments(directory, manifest, first_number)
+  forgot = manifest.forget(edit buffered, forget)
+  restored = Restored { ring: buffered, dropped: count - manifest.count(), forgot }
+  Plan { restored, manifest, segments, last_segment_size }
+}
+
+fn new_manifest(segment_size: SegmentSize) -> Manifest {
+  Manifest { folder_id: u32(Random.below(1 << 32)), segment_size, capacity: ring.default_capacity }
+}
+
+// Fails if the manifest is damaged, or too old for the `segments` that are in the folder.
+fn read_manifest(directory: io.Folder, segments: [Size]) -> Manifest {
+  manifest = parse_manifest(read_needed(directory, manifest_name))
+    else fail Refusal.damaged(directory.name_of(manifest_name))
 
   // An unfinished write reaches no further than the segment that was being filled.
   if segments.any(index => index > manifest.segment_of(manifest.next)) {
     fail Refusal.damaged(directory.name_of(manifest_name))
   }
 
-  count = manifest.count()
-  manifest.resize(capacity else manifest.capacity)
+  manifest
+}
+
+// Returns the buffer that the manifest describes, and how many bytes of the last segment count.
+fn read_segments(directory: io.Folder, manifest: Manifest, first_number: Sequence) -> (Ring, Size) {
   var buffered = Ring(manifest.capacity, first_number), last_segment_size: Size = 0
 
   // The segments have later numbers for any of these that have been fed again.
@@ -159,9 +173,7 @@ fn read_contents(
     ) else fail Refusal.damaged(directory.name_of(name))
   }
 
-  forgot = manifest.forget(edit buffered, forget)
-  restored = Restored { ring: buffered, dropped: count - manifest.count(), forgot }
-  Contents { restored, manifest, segments, last_segment_size }
+  (buffered, last_segment_size)
 }
 
 fn read_needed(directory: io.Folder, name: Str) -> List<u8> {
