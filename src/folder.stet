@@ -47,6 +47,9 @@ pub type Folder {
   last_segment_size: Size,  // in bytes
 }
 
+// A segment, and the size in bytes that this server left it with.
+data SavedSegment { index: Size, size: Size }
+
 // `dropped` counts the records that didn't fit a smaller size, and `forgot` has the stations that
 // this start took off the list.
 pub data Restored { ring: Ring, dropped: Int, forgot: Set<Station> }
@@ -194,28 +197,10 @@ fn tidy(directory: io.Folder, manifest: Manifest, segments: [Size], last_segment
   }
 }
 
-// Fails if the path or the newest segment isn't as this server left it, since a restart wouldn't
-// then bring back what has been saved.
-pub fn Folder.check(self) {
-  own = when_a_file_is_free(() => @directory.stat())
-  found = when_a_file_is_free(() => io.stat(@path))
-  if not (own is some(ours) and found is some(theirs) and ours.is_same_file(theirs)) {
-    fail Refusal.moved(@path.display())
-  }
-
-  if @manifest.next > 0 {
-    @check_size(@manifest.segments_end() - 1, @last_segment_size)
-  }
-}
-
-fn Folder.check_size(self, index: Size, size: Size) {
-  name = segment_name(index)
-  found = when_a_file_is_free(() => @directory.stat(name))
-    else fail Refusal.missing(@directory.name_of(name))
-  if found.size != size { fail Refusal.resized(@directory.name_of(name)) }
-}
-
 // Adds records, and returns once they'd survive a power cut. Don't call it again after a failure.
+// The segment is written and synced, then the manifest is saved, and only then are the segments
+// that it no longer needs removed. The folder is checked for outside changes on either side of the
+// save.
 pub fn Folder.append(edit self, entries: [Entry]) {
   require entries.size <= @manifest.room()
 
@@ -241,13 +226,29 @@ pub fn Folder.append(edit self, entries: [Entry]) {
     last save_manifest(_, saved) returned _ and saved.next == old @manifest.next + entries.size
   }
 
+  before = @newest_segment()
+  first_segment = @manifest.first_segment()
   @check()
+
+  @write_and_sync(entries)
+  @manifest.extend(entries.size)
+  when_a_file_is_free(() => save_manifest(@directory, @manifest))
+
+  @check_after_save(before)
+  for index in first_segment..@manifest.first_segment() {
+    when_a_file_is_free(() => remove_segment(@directory, index))
+  }
+}
+
+// Puts records at the end of the newest segment, or begins the next. They don't count until a
+// manifest has them.
+fn Folder.write_and_sync(edit self, entries: [Entry]) {
+  require entries.size <= @manifest.room()
+
   is_new = @manifest.is_between_segments()
-  previous_size = @last_segment_size
-  at = if is_new { 0 } else { previous_size }
+  at = if is_new { 0 } else { @last_segment_size }
   added = segment.encode(@manifest, edit @header, entries)
-  newest = @manifest.segment_of(@manifest.next)
-  name = segment_name(newest)
+  name = segment_name(@manifest.segment_of(@manifest.next))
   file = when_a_file_is_free(() => @directory.open_to_write(name, create: is_new, durable: false))
 
   // Opening the file would sync its name without letting the other tasks run.
@@ -255,22 +256,11 @@ pub fn Folder.append(edit self, entries: [Entry]) {
   write_at_end(file, at, added)
   file.sync()
   @last_segment_size = at + added.size
-
-  first_segment = @manifest.first_segment()
-  @manifest.extend(entries.size)
-  when_a_file_is_free(() => save_manifest(@directory, @manifest))
-
-  // On a slow disk, much can happen during a save.
-  @check()
-  if is_new and newest > 0 { @check_size(newest - 1, previous_size) }
-
-  for index in first_segment..@manifest.first_segment() {
-    when_a_file_is_free(() => remove_segment(@directory, index))
-  }
 }
 
-// If the file is cut just before the write, it still gets the right length, but has zeros in place
-// of the checksum that it ended with.
+// Writes `added` at `end`, and fails if the file was cut just before that. Its length wouldn't show
+// it, since the write fills the hole with zeros. So this reads the last few bytes before `end`,
+// which hold a checksum, and expects to read the same again after the write.
 fn write_at_end(file: io.File, end: Size, added: [u8]) {
   claim if succeeds { io.File.write_at_yielding returned _ }
 
@@ -278,6 +268,42 @@ fn write_at_end(file: io.File, end: Size, added: [u8]) {
   ending = file.read_exact(end - size, size) else fail Refusal.resized(file.name)
   file.write_at_yielding(end, added)
   if file.read_exact(end - size, size) != ending { fail Refusal.resized(file.name) }
+}
+
+// Fails if the path or the newest segment isn't as this server left it, since a restart wouldn't
+// then bring back what has been saved.
+pub fn Folder.check(self) {
+  own = when_a_file_is_free(() => @directory.stat())
+  found = when_a_file_is_free(() => io.stat(@path))
+  if not (own is some(ours) and found is some(theirs) and ours.is_same_file(theirs)) {
+    fail Refusal.moved(@path.display())
+  }
+
+  if @newest_segment() is some(newest) { @check_size(newest) }
+}
+
+// On a slow disk, much can happen during a save. `before` was the newest segment when it began.
+fn Folder.check_after_save(self, before: SavedSegment?) {
+  @check()
+
+  // If the save began a new segment, `check` has looked only at that one, and would miss a cut that
+  // the one before it got meanwhile.
+  if before is some(earlier) and earlier.index < @manifest.segments_end() - 1 {
+    @check_size(earlier)
+  }
+}
+
+// Returns none until the folder has had a record.
+fn Folder.newest_segment(self) -> SavedSegment? {
+  if @manifest.next == 0 { return none }
+  SavedSegment { index: @manifest.segments_end() - 1, size: @last_segment_size }
+}
+
+fn Folder.check_size(self, saved: SavedSegment) {
+  name = segment_name(saved.index)
+  found = when_a_file_is_free(() => @directory.stat(name))
+    else fail Refusal.missing(@directory.name_of(name))
+  if found.size != saved.size { fail Refusal.resized(@directory.name_of(name)) }
 }
 
 // A rush of connections can use up the process's files until the listeners have turned them away.
