@@ -121,8 +121,8 @@ def payload(number):
     return struct.pack(">Q", number) * 64
 
 
-def record(number, code="A", network="IU"):
-    return f"{network} {code} 00 BHZ D\n".encode() + payload(number)
+def record(number, code="A", network="IU", channel="BHZ"):
+    return f"{network} {code} 00 {channel} D\n".encode() + payload(number)
 
 
 def records(numbers, code="A"):

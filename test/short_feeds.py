@@ -6,7 +6,12 @@ import socket
 
 from harness import (
     FEED_PORT, connect, expect_fetch, expect_packets, expect_span, feed, feed_and_sync, file_limit,
-    flooding_feed, new_folder, open_feed, record, records, run, server, slow_disk, subscribe)
+    flooding_feed, new_folder, open_feed, record, run, server, slow_disk, subscribe)
+
+# Nobody reads while a crowd is being opened, and its packets wouldn't fit in one client's socket.
+# So its records go to these channels in turn, and each channel has a client. The station's sequence
+# numbers still show the order of them all.
+CHANNELS = [f"BH{n}" for n in range(10)]
 
 
 def a_slow_disk_turns_no_feed_away():
@@ -39,8 +44,9 @@ def draw_a_crowd(draw, sending, stack):
     for _ in range(200):
         size, syncs = draw.choice([0, 1, 1, 1, 2, 40]), draw.choice([0, 1, 1, 3])
         ending = draw.choices(["closes", "closes its side", "stays open"], [20, 10, 1])[0]
-        data = records(range(count, count + size)) + b"SYNC\n" * syncs
-        connection = stack.enter_context(open_feed(data))
+        numbers = range(count, count + size)
+        data = b"".join(record(n, channel=CHANNELS[n % len(CHANNELS)]) for n in numbers)
+        connection = stack.enter_context(open_feed(data + b"SYNC\n" * syncs))
         is_busy = sending == 100
         if not is_busy:
             count += size
@@ -65,12 +71,15 @@ def only_100_open_sending_sides_turn_a_feed_away_and_the_rest_arrive_in_order():
             folder = stack.enter_context(new_folder())
             stack.enter_context(
                 server(folder, options, disk=slow_disk(sync_ms), preexec_fn=file_limit(files)))
-            packets = stack.enter_context(subscribe(["STATION A IU"]))
+            clients = [
+                stack.enter_context(subscribe(["STATION A IU", f"SELECT {channel}"]))
+                for channel in CHANNELS]
             for _ in range(quiet):
                 stack.enter_context(connect(FEED_PORT))
             with flooding_feed() if floods else contextlib.nullcontext():
                 count, expected = draw_a_crowd(draw, quiet + floods, stack)
-                expect_packets(packets, range(count))
+                for first, packets in enumerate(clients):
+                    expect_packets(packets, range(first, count, len(CHANNELS)))
                 for connection, replies in expected:
                     assert connection.makefile("rb").read() == replies, seed
 
